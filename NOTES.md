@@ -1,0 +1,15 @@
+# Notes
+
+## Open questions about the spec
+- **Is the 90th percentile written 90 or 9/10?** The spec compares a percentile with a share, so it's 9/10. That way a caller who passes 90 is refused, where one who passed 0.9 on the other scale would get a wrong fit with no warning.
+- **Are the 0th and 100th percentiles allowed?** They're refused. Every plane that clears the data has no loss there, so the data wouldn't choose the fit.
+- **Which fit is returned when several are equally good?** The one with the lowest intercept, then the lowest first slope, and so on.
+- **What if the data can't settle the coefficients,** as when one predictor repeats another? The call fails and names the predictor, and doesn't drop it.
+
+## Rules that must always hold
+1. No other plane has a smaller lopsided error than the fit that I get.
+2. With an intercept, the share of my observations strictly below a fit is at most its percentile, and the share strictly above is at most the rest.
+3. A fit passes exactly through each observation that's named as supporting it.
+4. My call ends, however many ties my data has.
+5. I'm told of every row where a lower percentile's prediction exceeds a higher one's, and of no other.
+6. None of my numbers is ever rounded.

@@ -1,0 +1,3 @@
+# quantile
+
+Fits linear models to chosen percentiles of an outcome, in exact arithmetic.
