@@ -1,0 +1,113 @@
+// Exact numbers of any size, which the package takes and returns.
+import big { Integer, Nat }
+import ./whole
+
+// A fraction is kept in lowest terms, so `==` compares values. Use `compare` for their order.
+pub type Fraction { pub readonly numerator: Integer, pub readonly denominator: Integer }
+  where not denominator.negative and not denominator.is_zero()
+
+pub Fraction is Equal
+
+pub fn Fraction.from_int(n: Int) -> Fraction { Fraction.from_integer(Integer.from_int(n)) }
+
+pub fn Fraction.from_integer(take n: Integer) -> Fraction {
+  Fraction { numerator: n, denominator: whole.one() }
+}
+
+// `percent(90)` is 9/10.
+pub fn Fraction.percent(n: Int) -> Fraction {
+  in_lowest_terms(Integer.from_int(n), Integer.from_int(100))
+}
+
+pub fn Fraction.from_decimal<D: Decimal>(amount: D) -> Fraction {
+  in_lowest_terms(Integer.from_int(amount.units), power_of_ten(D.places))
+}
+
+// Returns none if the denominator is 0.
+pub fn Fraction.from_ratio(numerator: Integer, denominator: Integer) -> Fraction? {
+  if denominator.is_zero() { none } else { in_lowest_terms(numerator, denominator) }
+}
+
+internal fn in_lowest_terms(numerator: Integer, denominator: Integer) -> Fraction {
+  require not denominator.is_zero()
+
+  claim result.numerator.value() * denominator.value()
+    == numerator.value() * result.denominator.value()
+
+  gcd = whole.gcd(numerator, denominator)
+  factor = if denominator.negative { gcd.neg() } else { gcd }
+  Fraction {
+    numerator: whole.divide_exactly(numerator, factor),
+    denominator: whole.divide_exactly(denominator, factor),
+  }
+}
+
+pub fn Fraction.add(self, other: Fraction) -> Fraction {
+  numerator = @numerator.mul(other.denominator).add(other.numerator.mul(@denominator))
+  in_lowest_terms(numerator, @denominator.mul(other.denominator))
+}
+
+pub fn Fraction.sub(self, other: Fraction) -> Fraction {
+  @add(Fraction { numerator: other.numerator.neg(), denominator: other.denominator })
+}
+
+pub fn Fraction.mul(self, other: Fraction) -> Fraction {
+  in_lowest_terms(@numerator.mul(other.numerator), @denominator.mul(other.denominator))
+}
+
+// Returns none if the divisor is 0.
+pub fn Fraction.div(self, divisor: Fraction) -> Fraction? {
+  Fraction.from_ratio(@numerator.mul(divisor.denominator), @denominator.mul(divisor.numerator))
+}
+
+// Returns -1, 0 or 1, as this number is less than, equal to or greater than the other.
+pub fn Fraction.compare(self, other: Fraction) -> Int {
+  claim (result < 0) == is_less(self, other) and (result > 0) == is_less(other, self)
+
+  @numerator.mul(other.denominator).compare(other.numerator.mul(@denominator))
+}
+
+pub spec fn is_less(a: Fraction, b: Fraction) -> Bool {
+  a.numerator.value() * b.denominator.value() < b.numerator.value() * a.denominator.value()
+}
+
+// Returns the nearest F64, or none if that would be infinite.
+pub fn Fraction.to_float(self) -> F64? { @numerator.divide_to_float(@denominator) }
+
+// Writes the number as a decimal with this many places. For a promise, round with `:ceiling`.
+pub fn Fraction.to_fixed(self, places: Size, rounding: Round = :half_even) -> Text {
+  units = @numerator.mul(power_of_ten(places)).div_rounded(@denominator, rounding)
+    else panic("a denominator isn't 0")
+
+  sign = if units.negative { "-" } else { "" }
+  digits = units.magnitude.decimal().pad_start(places + 1, '0')
+  point = digits.size - places
+  if places == 0 { "{sign}{digits}" } else { "{sign}{digits[..point]}.{digits[point..]}" }
+}
+
+pub Fraction is Shown {
+  fn text(self) -> Text {
+    if @denominator == whole.one() { "{@numerator}" } else { "{@numerator}/{@denominator}" }
+  }
+}
+
+pub Fraction is FromText {
+  misfit = "must be a number such as 12, -0.75 or 2/3"
+
+  // Reads a whole number, a decimal or a ratio, such as "12", "-0.75" or "2/3", of any length.
+  fn read(text: Str) -> Fraction? {
+    if text.cut('/') is (above, some(below)) {
+      numerator = try Integer.parse_decimal(above, above.size)
+      denominator = try Nat.parse_decimal(below, below.size)
+      return Fraction.from_ratio(numerator, denominator.to_integer())
+    }
+
+    (before_point, after_point) = text.cut('.')
+    decimals = after_point else ""
+    if not decimals.bytes.all(byte => byte.is_digit()) { return none }
+    units = try Integer.parse_decimal("{before_point}{decimals}", text.size)
+    in_lowest_terms(units, power_of_ten(decimals.size))
+  }
+}
+
+fn power_of_ten(exponent: Size) -> Integer { Integer.from_int(10).pow(exponent) }
