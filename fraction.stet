@@ -1,10 +1,9 @@
 // Exact numbers of any size, which the package takes and returns.
 import big { Integer, Nat }
-import ./whole
+import ./whole { Positive }
 
 // A fraction is kept in lowest terms, so `==` compares values. Use `compare` for their order.
-pub type Fraction { pub readonly numerator: Integer, pub readonly denominator: Integer }
-  where not denominator.negative and not denominator.is_zero()
+pub type Fraction { pub readonly numerator: Integer, pub readonly denominator: Positive }
 
 pub Fraction is Equal
 

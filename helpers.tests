@@ -1,3 +1,21 @@
+import big { Integer }
+import ./dataset { Observation }
 import ./fraction { Fraction }
+import ./plane { Plane }
 
 pub fn number(text: Str) -> Fraction { Fraction.read(text) else panic("{text} is a number") }
+pub fn numbers(text: Str) -> List<Fraction> { text.words().map(number) }
+pub fn integers(values: [Int]) -> List<Integer> { values.map(n => Integer.from_int(n)) }
+
+// Reads rows such as "1 2 10, 3 4 20". The last number in each is its outcome.
+pub fn observed(text: Str) -> List<Observation> {
+  text.split(',').map(row => observation_of(numbers(row)))
+}
+
+pub fn observation_of(values: [Fraction]) -> Observation {
+  Observation { predictors: values[..values.size - 1], outcome: values[values.size - 1] }
+}
+
+pub fn plane_of(numerators: [Int], denominator: Int = 1) -> Plane {
+  Plane { numerators: integers(numerators), denominator: Integer.from_int(denominator) }
+}

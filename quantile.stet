@@ -3,5 +3,8 @@
 pub module
 
 import ./fraction
+import ./whole
+
+pub type Positive = whole.Positive
 
 pub type Fraction = fraction.Fraction

@@ -1,10 +1,14 @@
 // The arithmetic on big integers that `big` leaves out.
 import big { Integer }
 
+pub type Positive = Integer where not it.negative and not it.is_zero()
+
 pub fn zero() -> Integer { Integer.from_int(0) }
 pub fn one() -> Integer { Integer.from_int(1) }
 
 pub fn gcd(a: Integer, b: Integer) -> Integer { a.magnitude.gcd(b.magnitude).to_integer() }
+
+pub fn lcm(a: Positive, b: Positive) -> Positive { a.mul(divide_exactly(b, gcd(a, b))) }
 
 // Divides by a number that the caller knows to be a factor.
 pub fn divide_exactly(dividend: Integer, divisor: Integer) -> Integer {
@@ -13,4 +17,27 @@ pub fn divide_exactly(dividend: Integer, divisor: Integer) -> Integer {
   division = dividend.div_rem_truncated(divisor) else panic("a factor isn't 0")
   if not division.remainder.is_zero() { panic("a factor leaves no remainder") }
   division.quotient
+}
+
+pub fn dot(a: [Integer], b: [Integer]) -> Integer {
+  require a.size == b.size
+
+  claim result.value() == dot_value(a, b)
+
+  var total = zero()
+  for at in 0..a.size {
+    invariant total.value() == range_list(0, at).sum(i => value_at(a, i) * value_at(b, i))
+
+    total = total.add(a[at].mul(b[at]))
+  }
+
+  total
+}
+
+pub spec fn dot_value(a: [Integer], b: [Integer]) -> Int {
+  range_list(0, a.size).sum(i => value_at(a, i) * value_at(b, i))
+}
+
+pub spec fn value_at(numbers: [Integer], at: Int) -> Int {
+  if 0 <= at < numbers.size { numbers[at].value() } else { 0 }
 }
