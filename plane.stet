@@ -48,7 +48,11 @@ pub fn Plane.loss(self, dataset: Dataset, percentile: Fraction) -> Integer {
 }
 
 pub spec fn Plane.exact_loss(self, rows: [Row], percentile: Fraction) -> Int {
-  rows.sum(row => row.weight.value() * lopsided_error(@exact_residual(row), percentile))
+  rows.sum(row => @exact_row_loss(row, percentile))
+}
+
+pub spec fn Plane.exact_row_loss(self, row: Row, percentile: Fraction) -> Int {
+  row.weight.value() * lopsided_error(@exact_residual(row), percentile)
 }
 
 // A distance above the plane counts by the percentile, and a distance below it by the rest.
