@@ -19,3 +19,7 @@ pub fn observation_of(values: [Fraction]) -> Observation {
 pub fn plane_of(numerators: [Int], denominator: Int = 1) -> Plane {
   Plane { numerators: integers(numerators), denominator: Integer.from_int(denominator) }
 }
+
+pub fn observations_of(rows: [List<Int>]) -> List<Observation> {
+  rows.map(row => observation_of(row.map(n => Fraction.from_int(n))))
+}

@@ -1,0 +1,180 @@
+// Finds the plane with the least loss, by the simplex method with Barrodale and Roberts's long
+// steps. Each step releases one pin, tilts the plane for as long as its loss falls, and pins it to
+// the row where it stops.
+//
+// Ties could make the steps go round in a circle, so they're broken as if row i's outcome were
+// higher by e^(i + 1), for an e too small to change any other comparison. With these *nudges*, only
+// the pinned rows lie on the plane, and it never meets two rows at once. So every step really moves
+// the plane, to a lower loss or to lower coefficients at the same loss, and no basis comes back.
+import big { Integer }
+import ./basis { Basis }
+import ./dataset { Dataset }
+import ./fraction { Fraction }
+import ./plane { Plane, Rates }
+import ./whole
+
+// The pulls are the evidence that `certificate.is_certified` asks for.
+pub data Solution { plane: Plane, support: List<Size>, pulls: List<Integer> }
+
+table Side | sign: Int {
+  above    | 1
+  below    | -1
+  pinned   | 0
+}
+
+// Where the rows stand against a basis's plane. `net_pull` adds up the terms of the rows that
+// aren't pinned, each times its weight and its side's rate.
+data Position { residuals: List<Integer>, sides: List<Side>, net_pull: List<Integer> }
+
+// A way to release a pin, by raising or lowering the plane at its row. `slope` is how fast the loss
+// changes as the plane starts to move along `direction`.
+data Tilt { slot: Size, direction: List<Integer>, slope: Integer }
+
+// A row that a tilting plane will meet, when it has moved by `gap / speed`.
+data Meeting { row: Size, side: Side, gap: Integer, speed: Integer }
+
+// Pivots from any basis to the best one. If several planes have the least loss, that's the one with
+// the lowest first coefficient, then the lowest second, and so on.
+pub fn solve(edit basis: Basis, dataset: Dataset, percentile: Fraction) -> Solution {
+  rates = Rates(percentile)
+  var visited = Set<List<Size>>()
+  loop {
+    support = basis.pins.map(pin => pin.row)
+    if not visited.add(support) { panic("the nudges keep a basis from coming back") }
+
+    plane = basis.plane(dataset)
+    position = Position(basis, plane, dataset, rates)
+    tilt = best_tilt(basis, position, dataset, rates)
+      else return Solution { plane, support, pulls: pulls(basis, position, dataset, rates) }
+
+    entering = stopping_row(tilt, basis, position, dataset, rates)
+    basis.swap(dataset, tilt.slot, entering)
+  }
+}
+
+fn Position.new(basis: Basis, plane: Plane, dataset: Dataset, rates: Rates) -> Position {
+  residuals = dataset.rows.map(row => plane.residual(row))
+  sides = List.filled_by(residuals.size, row => side_of(row, residuals[row], basis, dataset))
+  var net_pull = List.filled(dataset.width, whole.zero())
+  for at, row in dataset.rows {
+    pull = row.weight.mul(rate_on(sides[at], rates))
+    for column, edit total in net_pull { total = total.add(pull.mul(row.terms[column])) }
+  }
+
+  Position { residuals, sides, net_pull }
+}
+
+fn side_of(row: Size, residual: Integer, basis: Basis, dataset: Dataset) -> Side {
+  if not residual.is_zero() {
+    return if residual.negative { :below } else { :above }
+  }
+
+  // The largest nudge that matters decides. That's an earlier pin's, or else the row's own.
+  for pin in basis.pins {
+    if pin.row == row { return :pinned }
+    if pin.row > row { break }
+    lift = pin.lift(dataset.rows[row])
+    if not lift.is_zero() {
+      return if lift.negative { :above } else { :below }
+    }
+  }
+
+  :above
+}
+
+fn rate_on(side: Side, rates: Rates) -> Integer {
+  match side {
+    :above => rates.above
+    :below => rates.below
+    :pinned => whole.zero()
+  }
+}
+
+// Returns the tilt that helps most, or none if the basis is the best.
+fn best_tilt(basis: Basis, position: Position, dataset: Dataset, rates: Rates) -> Tilt? {
+  var best: Tilt? = none
+  for slot, pin in basis.pins {
+    others = whole.dot(position.net_pull, pin.direction)
+    own = dataset.rows[pin.row].weight.mul(basis.determinant)
+    raise = Tilt { slot, direction: pin.direction, slope: others.add(own.mul(rates.below)).neg() }
+    lower = Tilt {
+      slot,
+      direction: pin.direction.map(n => n.neg()),
+      slope: others.add(own.mul(rates.above)),
+    }
+
+    for tilt in [raise, lower] {
+      if not is_downhill(tilt.slope, tilt.direction) { continue }
+      if best is some(rival) and rival.slope.compare(tilt.slope) <= 0 { continue }
+      best = tilt
+    }
+  }
+
+  best
+}
+
+// Where the loss is level, downhill is toward lower coefficients.
+fn is_downhill(slope: Integer, direction: [Integer]) -> Bool {
+  if not slope.is_zero() { return slope.negative }
+  leading = direction.first_where(n => not n.is_zero()) else panic("a direction isn't all zeros")
+  leading.negative
+}
+
+// Follows a tilt past one row after another, and returns the one beyond which it no longer helps.
+fn stopping_row(
+  tilt: Tilt,
+  basis: Basis,
+  position: Position,
+  dataset: Dataset,
+  rates: Rates,
+) -> Size {
+  var meetings = List<Meeting>()
+  for at, row in dataset.rows {
+    side = position.sides[at]
+    speed = whole.dot(row.terms, tilt.direction).mul_int(side.sign)
+    if speed.sign() > 0 {
+      meetings.push(Meeting { row: at, side, gap: position.residuals[at].abs(), speed })
+    }
+  }
+
+  // Most steps stop after a few rows, so a heap saves sorting the rest.
+  var ahead = Heap.of(meetings, (a, b) => is_sooner(a, b, basis, dataset))
+  var slope = tilt.slope
+  jump = rates.above.sub(rates.below)
+  while ahead.pop((a, b) => is_sooner(a, b, basis, dataset)) is some(meeting) {
+    slope = slope.add(dataset.rows[meeting.row].weight.mul(jump.mul(meeting.speed)))
+    if not is_downhill(slope, tilt.direction) { return meeting.row }
+  }
+
+  panic("the loss rises once the plane has passed every row")
+}
+
+fn is_sooner(a: Meeting, b: Meeting, basis: Basis, dataset: Dataset) -> Bool {
+  order = a.gap.mul(b.speed).compare(b.gap.mul(a.speed))
+  if order != 0 { return order < 0 }
+
+  // The largest nudge that changes the two gaps unequally decides. A pin's nudge lifts the plane.
+  for pin in basis.pins {
+    if pin.row > min(a.row, b.row) { break }
+    closing_a = pin.lift(dataset.rows[a.row]).mul_int(a.side.sign)
+    closing_b = pin.lift(dataset.rows[b.row]).mul_int(b.side.sign)
+    nudged_order = closing_a.mul(b.speed).compare(closing_b.mul(a.speed))
+    if nudged_order != 0 { return nudged_order > 0 }
+  }
+
+  // Otherwise it's the earlier row's own, which brings it closer only if it's below the plane.
+  if a.row < b.row { a.side is :below } else { b.side is :above }
+}
+
+// Each free row pulls at its side's rate, and the pinned rows balance them.
+fn pulls(basis: Basis, position: Position, dataset: Dataset, rates: Rates) -> List<Integer> {
+  var all = List.filled_by(dataset.rows.size, at => {
+    dataset.rows[at].weight.mul(basis.determinant).mul(rate_on(position.sides[at], rates))
+  })
+
+  for pin in basis.pins {
+    all[pin.row] = whole.dot(position.net_pull, pin.direction).neg()
+  }
+
+  all
+}

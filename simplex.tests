@@ -1,0 +1,75 @@
+import random
+import ./certificate
+import ./helpers { observations_of }
+import ./model
+
+// The rows hold any intercept's terms themselves.
+fn expect_best_plane(rows: [List<Int>], percent: Int) {
+  dataset = Dataset(observations_of(rows), false)
+  expected = model.best_plane(rows, dataset.width, percent)
+  var basis = Basis(dataset) catch _ {
+    expect expected is none
+    return
+  }
+
+  best = expected else panic("the model finds a plane wherever there's a basis")
+  solution = solve(edit basis, dataset, Fraction.percent(percent))
+  expect solution.plane.numerators.map(n => n.mul_int(best.denominator))
+    == best.numerators.map(n => solution.plane.denominator.mul_int(n))
+
+  expect certificate.is_certified(
+    solution.plane,
+    solution.pulls,
+    dataset,
+    Fraction.percent(percent),
+  )
+}
+
+test "pivoting finds the same plane as trying them all" {
+  width = each(1..=4)
+  spread = each(1, 2, 50)
+  var rng = random.new(u64(width * 100 + spread))
+  for percent in [1, 20, 25, 50, 75, 90, 99] {
+    for count in 1..=8 {
+      expect_best_plane(model.random_rows(edit rng, count, width + 1, spread), percent)
+    }
+  }
+}
+
+test "every sequence of four points on a 3 by 3 grid gets the best line" {
+  points = [each(0..9), each(0..9), each(0..9), each(0..9)]
+  var rows = List<List<Int>>()
+  for point in points { rows.push([1, point / 3, point % 3]) }
+  for percent in [25, 50] { expect_best_plane(rows, percent) }
+}
+
+// Nudges the outcomes for real, with e = 2^-32, and scales them up to be whole again.
+fn nudged(dataset: Dataset) -> Dataset {
+  count = dataset.rows.size
+  var rows = copy dataset.rows
+  for at, edit row in rows {
+    row.outcome = row.outcome.shl(32 * count).add(whole.one().shl(32 * (count - 1 - at)))
+  }
+
+  Dataset { ..dataset, rows }
+}
+
+// The loop's ending rests on this, and a wrong tie-break would seldom change a fit.
+test "each step on tied data is the one that real nudges would give" (seed: u64) {
+  var rng = random.new(seed)
+  rows = model.random_rows(edit rng, 25, 2 + rng.below(3), 1)
+  tied = Dataset(observations_of(rows), rng.below(2) == 0)
+  untied = nudged(tied)
+  rates = Rates(Fraction.percent(10 + 10 * rng.below(9)))
+  var basis = Basis(tied) catch _ { return }
+  loop {
+    position = Position(basis, basis.plane(tied), tied, rates)
+    real = Position(basis, basis.plane(untied), untied, rates)
+    expect real.residuals.map(residual => residual.sign()) == position.sides.map(side => side.sign)
+
+    tilt = best_tilt(basis, position, tied, rates) else return
+    entering = stopping_row(tilt, basis, position, tied, rates)
+    expect entering == stopping_row(tilt, basis, real, untied, rates)
+    basis.swap(tied, tilt.slot, entering)
+  }
+}
