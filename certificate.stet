@@ -67,3 +67,56 @@ pub spec fn has_least_loss(plane: Plane, dataset: Dataset, percentile: Fraction)
     }
   }
 }
+
+// Checks that the rows are different, that there are enough to fix the plane, and that it passes
+// through them.
+pub fn is_supported(plane: Plane, support: [Size], dataset: Dataset) -> Bool {
+  require plane.numerators.size == dataset.width
+
+  claim result == rests_on(plane, support, dataset)
+
+  if support.size != dataset.width { return false }
+  for at, row in support {
+    if row >= dataset.rows.size or (at > 0 and support[at - 1] >= row) { return false }
+    if not plane.residual(dataset.rows[row]).is_zero() { return false }
+  }
+
+  true
+}
+
+pub spec fn rests_on(plane: Plane, support: [Size], dataset: Dataset) -> Bool {
+  support.size == dataset.width
+    and (every at in 1..support.size { support[at - 1] < support[at] })
+    and every row in support {
+      row < dataset.rows.size and plane.exact_residual(dataset.rows[row]) == 0
+    }
+}
+
+// Checks that neither side of the plane has more than its share of the rows.
+pub fn is_within_shares(plane: Plane, dataset: Dataset, percentile: Fraction) -> Bool {
+  require plane.numerators.size == dataset.width
+
+  claim result == keeps_shares(plane, dataset.rows, percentile)
+
+  var below = 0, above = 0
+  for at, row in dataset.rows {
+    invariant below == dataset.rows[..at].count(each => plane.exact_residual(each) < 0)
+    invariant above == dataset.rows[..at].count(each => plane.exact_residual(each) > 0)
+
+    side = plane.residual(row).sign()
+    if side < 0 { below += 1 }
+    if side > 0 { above += 1 }
+  }
+
+  rest = percentile.denominator.sub(percentile.numerator)
+  total = dataset.rows.size
+  percentile.denominator.mul_int(below).compare(percentile.numerator.mul_int(total)) <= 0
+    and percentile.denominator.mul_int(above).compare(rest.mul_int(total)) <= 0
+}
+
+pub spec fn keeps_shares(plane: Plane, rows: [Row], percentile: Fraction) -> Bool {
+  share = percentile.numerator.value()
+  all = percentile.denominator.value()
+  rows.count(row => plane.exact_residual(row) < 0) * all <= share * rows.size
+    and rows.count(row => plane.exact_residual(row) > 0) * all <= (all - share) * rows.size
+}

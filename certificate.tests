@@ -12,3 +12,17 @@ test "no pulls certify another level" {
   pulls = [each(-2..=2), each(-2..=2), each(-2..=2)]
   expect not certifies_median(each(0, 1, 3, 9), pulls)
 }
+
+test "a support is just enough rows that lie on the plane" {
+  dataset = Dataset(observed("0 1, 1 3, 2 9, 3 7"), true)
+  line = plane_of([1, 2])
+  expect is_supported(line, [0, 3], dataset)
+  wrong: List<List<Size>> = [[0], [0, 1, 3], [0, 2], [1, 1], [0, 4]]
+  for support in wrong { expect not is_supported(line, support, dataset) }
+}
+
+test "a share may be reached but not passed" {
+  dataset = Dataset(observed("10, 20, 30, 40"), true)
+  level = each(0..=50)
+  expect is_within_shares(plane_of([level]), dataset, number("0.75")) == (30 <= level <= 40)
+}
