@@ -68,8 +68,7 @@ pub spec fn has_least_loss(plane: Plane, dataset: Dataset, percentile: Fraction)
   }
 }
 
-// Checks that the rows are different, that there are enough to fix the plane, and that it passes
-// through them.
+// Checks that there's a different row for each coefficient, and that the plane passes through them.
 pub fn is_supported(plane: Plane, support: [Size], dataset: Dataset) -> Bool {
   require plane.numerators.size == dataset.width
 

@@ -2,9 +2,93 @@
 
 pub module
 
+import ./basis { Basis }
+import ./dataset { Dataset }
+import ./fitting
 import ./fraction
 import ./whole
 
+pub type Fit = fitting.Fit
+pub type Fraction = fraction.Fraction
+pub type Observation = dataset.Observation
 pub type Positive = whole.Positive
 
-pub type Fraction = fraction.Fraction
+// The fits are in the order that their percentiles were given.
+pub data Report { fits: List<Fit> }
+
+// Why the input can't be fitted. Positions count from 0.
+pub type Problem =
+  | percentile_out_of_range(Fraction)
+  | no_observations
+  // The observation at this position has more or fewer predictors than the first.
+  | uneven_row(Size)
+  // This many are needed, which is one for each coefficient.
+  | too_few_observations(Size)
+  // The predictor at this position is a linear combination of the earlier ones and any intercept.
+  | dependent_predictor(Size)
+
+Problem is Shown {
+  fn text(self) -> Text {
+    match self {
+      :percentile_out_of_range(percentile) =>
+        "a percentile has to be between 0 and 1, as 0.9 is for the 90th, but one is {percentile}"
+      :no_observations => "there are no observations"
+      :uneven_row(row) => "observations 0 and {row} have different numbers of predictors"
+      :too_few_observations(needed) => "the fit needs at least {needed} observations"
+      :dependent_predictor(at) =>
+        "predictor {at} adds nothing to the terms before it, so its slope can't be found"
+    }
+  }
+}
+
+// Fits a plane for each percentile, which is a share strictly between 0 and 1, such as
+// `Fraction.percent(90)`. Without an intercept, the planes pass through the origin.
+pub fn fit(
+  observations: [Observation],
+  percentiles: [Fraction],
+  has_intercept: Bool = true,
+) -> Report fails Problem {
+  claim if succeeds {
+    result.fits.size == percentiles.size and every at, each in result.fits {
+      each.percentile == percentiles[at]
+        and each.is_sound(Dataset(observations, has_intercept), has_intercept)
+    }
+  }
+
+  check_input(observations, percentiles, has_intercept)
+  dataset = Dataset(observations, has_intercept)
+  var basis = Basis(dataset) catch dependent {
+    fail :dependent_predictor(dependent.column - Int(has_intercept))
+  }
+
+  // Each fit starts from the one before, which saves pivots and doesn't change the answer.
+  var fits = List<Fit>()
+  for done, percentile in percentiles {
+    invariant fits.size == done
+    invariant every at, each in fits {
+      each.percentile == percentiles[at] and each.is_sound(dataset, has_intercept)
+    }
+
+    fits.push(fitting.find(edit basis, dataset, percentile, has_intercept))
+  }
+
+  Report { fits }
+}
+
+fn check_input(observations: [Observation], percentiles: [Fraction], has_intercept: Bool)
+    fails Problem {
+  for percentile in percentiles {
+    if percentile.compare(Fraction.from_int(0)) <= 0
+        or percentile.compare(Fraction.from_int(1)) >= 0 {
+      fail :percentile_out_of_range(percentile)
+    }
+  }
+
+  first = observations.first() else fail :no_observations
+  if observations.find_where(each => each.predictors.size != first.predictors.size) is some(row) {
+    fail :uneven_row(row)
+  }
+
+  needed = first.predictors.size + Int(has_intercept)
+  if observations.size < needed { fail :too_few_observations(needed) }
+}

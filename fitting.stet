@@ -1,0 +1,96 @@
+// One percentile's fit: found by pivoting, checked, and put back into the caller's numbers.
+import ./basis { Basis }
+import ./certificate
+import ./dataset { Dataset }
+import ./fraction { Fraction }
+import ./plane { Plane }
+import ./simplex
+
+// The best plane for one percentile.
+pub type Fit {
+  pub readonly percentile: Fraction,
+  // This is 0 for a fit without an intercept.
+  pub readonly intercept: Fraction,
+  // There's one for each predictor.
+  pub readonly slopes: List<Fraction>,
+  // The positions of the observations that pin the plane, in rising order. There's one for each
+  // coefficient. Others may happen to lie on the plane too.
+  pub readonly support: List<Size>,
+  // The distances above the plane times the percentile, plus those below it times the rest.
+  pub readonly loss: Fraction,
+  internal plane: Plane,
+}
+
+pub Fit is Equal
+
+// Any basis will do as a start, and it's left at this fit's.
+internal fn find(
+  edit basis: Basis,
+  dataset: Dataset,
+  percentile: Fraction,
+  has_intercept: Bool,
+) -> Fit {
+  claim result.percentile == percentile and result.is_sound(dataset, has_intercept)
+
+  solution = simplex.solve(edit basis, dataset, percentile)
+  plane = solution.plane
+  if not certificate.is_certified(plane, solution.pulls, dataset, percentile) {
+    panic("pivoting ends at the least loss")
+  }
+
+  if not certificate.is_supported(plane, solution.support, dataset) {
+    panic("a plane passes through its pins")
+  }
+
+  if has_intercept and not certificate.is_within_shares(plane, dataset, percentile) {
+    panic("the least loss leaves each side within its share")
+  }
+
+  coefficients = coefficients_of(plane)
+  loss_denominator = plane.denominator.mul(dataset.denominator).mul(percentile.denominator)
+  Fit {
+    percentile,
+    intercept: if has_intercept { coefficients[0] } else { Fraction.from_int(0) },
+    slopes: coefficients[Int(has_intercept)..],
+    support: solution.support,
+    loss: fraction.in_lowest_terms(plane.loss(dataset, percentile), loss_denominator),
+    plane,
+  }
+}
+
+fn coefficients_of(plane: Plane) -> List<Fraction> {
+  claim result.size == plane.numerators.size
+  claim every at, coefficient in result { is_coefficient(coefficient, plane, at) }
+
+  plane.numerators.map(numerator => fraction.in_lowest_terms(numerator, plane.denominator))
+}
+
+// Returns the plane's height at these predictors, which needn't have been observed.
+pub fn Fit.predict(self, predictors: [Fraction]) -> Fraction {
+  require predictors.size == @slopes.size
+
+  var total = @intercept
+  for at, slope in @slopes { total = total.add(slope.mul(predictors[at])) }
+  total
+}
+
+// The coefficients that the caller sees are those of a plane that keeps all of the promises.
+internal spec fn Fit.is_sound(self, dataset: Dataset, has_intercept: Bool) -> Bool {
+  @plane.numerators.size == dataset.width
+    and @slopes.size + Int(has_intercept) == dataset.width
+    and (if has_intercept {
+      is_coefficient(@intercept, @plane, 0)
+    } else {
+      @intercept.numerator.value() == 0
+    })
+    and (every at, slope in @slopes { is_coefficient(slope, @plane, at + Int(has_intercept)) })
+    and certificate.has_least_loss(@plane, dataset, @percentile)
+    and certificate.rests_on(@plane, @support, dataset)
+    and if has_intercept { certificate.keeps_shares(@plane, dataset.rows, @percentile) }
+}
+
+spec fn is_coefficient(coefficient: Fraction, plane: Plane, column: Int) -> Bool {
+  0 <= column < plane.numerators.size
+    and coefficient.numerator.value() * plane.denominator.value()
+      == plane.numerators[column].value() * coefficient.denominator.value()
+}

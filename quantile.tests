@@ -1,0 +1,104 @@
+import random
+import ./helpers { number, numbers, observation_of, observations_of, observed }
+import ./model
+
+fn fit_one(observations: [Observation], percent: Int, has_intercept: Bool = true) -> Fit {
+  fit(observations, [Fraction.percent(percent)], has_intercept).fits[0]
+}
+
+fn ratio(numerator: Int, denominator: Int) -> Fraction { number("{numerator}/{denominator}") }
+
+test "the median line ignores a wild outcome" {
+  line = fit_one(observed("0 1, 1 3, 2 500, 3 6, 4 9"), 50)
+  expect line.intercept == number("1") and line.slopes == numbers("2")
+  expect line.loss == number("248")
+  expect line.predict(numbers("2.5")) == number("6")
+}
+
+test "with no predictors, a fit is the nearest-rank percentile" {
+  percent = each(1..=99)
+  level = fit_one(observed("7, 3, 10, 1, 5, 9, 2, 8, 4, 6"), percent)
+  expect level.intercept == Fraction.from_int(percent.ceil_div(10)) and level.slopes.is_empty()
+}
+
+test "without an intercept, a fit passes through the origin" {
+  line = fit_one(observed("0 4, 1 1, 2 5, 3 10"), 75, has_intercept: false)
+  expect line.intercept == number("0") and line.slopes == numbers("10/3") and line.support == [3]
+}
+
+test "with no terms at all, the fit is 0" {
+  level = fit_one(observed("4, -2"), 75, has_intercept: false)
+  expect level.predict([]) == number("0") and level.support.is_empty()
+  expect level.loss == number("3.5")
+}
+
+test "numbers that no float could tell apart are kept apart" {
+  huge = "1{"0".repeat(60)}"
+  tiny = "0.{"0".repeat(59)}1"
+  line = fit_one(observed("{huge} 0, {huge}.{"0".repeat(59)}1 1"), 50)
+  expect line.slopes == numbers(huge)
+  expect fit(observed("1, 2, 3"), numbers(tiny)).fits[0].support == [0]
+}
+
+test "input that can't be fitted is refused" {
+  median = numbers("0.5")
+  wrong = number(each("0", "1", "90", "-0.5"))
+  expect fit(observed("1 2, 2 3"), median + [wrong]) fails :percentile_out_of_range(_)
+  expect fit([], median) fails :no_observations
+  expect fit(observed("1 2, 2 3, 4"), median) fails :uneven_row(2)
+  expect fit(observed("1 2 3, 2 5 4"), median) fails :too_few_observations(3)
+  expect fit(observed("5 1, 5 2, 5 3"), median) fails :dependent_predictor(0)
+  expect fit(observed("1 2 1, 2 4 7, 3 6 2"), median, each(true, false)) fails :dependent_predictor(
+    1
+  )
+}
+
+test "fits to fractions match the plain model's" (seed: u64, has_intercept: Bool) {
+  var rng = random.new(seed)
+  predictor_count = rng.below(4)
+  rows = model.random_rows(edit rng, 4 + rng.below(4), predictor_count + 1, 1 + rng.below(9))
+  percent = 1 + rng.below(99)
+
+  // Dividing every number by 6 gives the rows different denominators, and leaves the slopes alone.
+  sixths = rows.map(row => observation_of(row.map(n => ratio(n, 6))))
+  with_terms = rows.map(row => if has_intercept { [1] + row } else { copy row })
+  best = model.best_plane(with_terms, predictor_count + Int(has_intercept), percent) else {
+    expect fit_one(sixths, percent, has_intercept) fails :dependent_predictor(_)
+    return
+  }
+
+  found = fit_one(sixths, percent, has_intercept)
+  expect found.intercept
+    == ratio(if has_intercept { best.numerators[0] } else { 0 }, 6 * best.denominator)
+  expect found.slopes == best.numerators[Int(has_intercept)..].map(n => ratio(n, best.denominator))
+  expect found.loss == ratio(best.loss, 600 * best.denominator)
+}
+
+// The first rows make sure that the two predictors are independent.
+fn tied_observations(seed: u64) -> List<Observation> {
+  var rng = random.new(seed)
+  rows = model.random_rows(edit rng, rng.below(60), 3, 1 + rng.below(3))
+  observed("0 0 0, 1/3 0 0, 0 0.5 0") + observations_of(rows)
+}
+
+test "the promises hold in the caller's own numbers" (seed: u64) {
+  observations = tied_observations(seed)
+  for percent in [1, 25, 50, 90] {
+    found = fit_one(observations, percent)
+    sides = observations.map(each => each.outcome.compare(found.predict(each.predictors)))
+    expect sides.count(side => side < 0) * 100 <= percent * sides.size
+    expect sides.count(side => side > 0) * 100 <= (100 - percent) * sides.size
+    expect found.support.map(row => sides[row]) == [0, 0, 0]
+  }
+}
+
+test "a fit doesn't depend on the other percentiles, or on the order of the rows" (seed: u64) {
+  observations = tied_observations(seed)
+  percents = [75, 25, 50, 25]
+  report = fit(observations, percents.map(percent => Fraction.percent(percent)))
+  for at, found in report.fits {
+    expect found == fit_one(observations, percents[at])
+    backward = fit_one(observations.reversed(), percents[at])
+    expect found.intercept == backward.intercept and found.slopes == backward.slopes
+  }
+}
