@@ -3,18 +3,21 @@
 pub module
 
 import ./basis { Basis }
+import ./crossings
 import ./dataset { Dataset }
 import ./fitting
 import ./fraction
 import ./whole
 
+pub type Crossing = crossings.Crossing
 pub type Fit = fitting.Fit
 pub type Fraction = fraction.Fraction
 pub type Observation = dataset.Observation
 pub type Positive = whole.Positive
 
-// The fits are in the order that their percentiles were given.
-pub data Report { fits: List<Fit> }
+// The fits are in the order that their percentiles were given. The crossings are in order of their
+// rows, and a row has one for each pair of fits that cross there.
+pub data Report { fits: List<Fit>, crossings: List<Crossing> }
 
 // Why the input can't be fitted. Positions count from 0.
 pub type Problem =
@@ -55,6 +58,14 @@ pub fn fit(
     }
   }
 
+  claim if succeeds {
+    crossings.are_all_crossings(
+      result.crossings,
+      result.fits,
+      Dataset(observations, has_intercept).rows,
+    )
+  }
+
   check_input(observations, percentiles, has_intercept)
   dataset = Dataset(observations, has_intercept)
   var basis = Basis(dataset) catch dependent {
@@ -72,7 +83,7 @@ pub fn fit(
     fits.push(fitting.find(edit basis, dataset, percentile, has_intercept))
   }
 
-  Report { fits }
+  Report { crossings: crossings.find(fits, dataset.rows), fits }
 }
 
 fn check_input(observations: [Observation], percentiles: [Fraction], has_intercept: Bool)

@@ -102,3 +102,40 @@ test "a fit doesn't depend on the other percentiles, or on the order of the rows
     expect found.intercept == backward.intercept and found.slopes == backward.slopes
   }
 }
+
+// The outcomes narrow to a point at 3, so the outer lines meet there and have crossed by 4.
+test "fits that cross are reported, and fits that only touch aren't" {
+  funnel = observed("0 0, 0 6, 0 0, 0 6, 1 1, 1 5, 1 1, 1 5, 2 2, 2 4, 2 2, 2 4, 3 3, 4 3")
+  report = fit(funnel, numbers("0.75 0.25"))
+  expect report.fits.map(line => line.slopes) == [numbers("-1"), numbers("1")]
+  expect report.crossings == [Crossing { row: 13, lower: 1, higher: 0 }]
+}
+
+test "no percentiles give an empty report" {
+  expect fit(observed("1 2, 2 3"), []) == Report { fits: [], crossings: [] }
+}
+
+test "crossings are just the rows where predictions are out of order" {
+  percents = [60, 10, 50, 90, 40, 50]
+  var total = 0
+  for seed in 0..30 {
+    observations = tied_observations(u64(seed))
+    report = fit(observations, percents.map(percent => Fraction.percent(percent)))
+    var expected = List<Crossing>()
+    for row, observation in observations {
+      predictions = report.fits.map(each => each.predict(observation.predictors))
+      for lower, a in predictions {
+        for higher, b in predictions {
+          if percents[lower] < percents[higher] and a.compare(b) > 0 {
+            expected.push(Crossing { row, lower, higher })
+          }
+        }
+      }
+    }
+
+    expect report.crossings == expected
+    total += expected.size
+  }
+
+  expect total > 0
+}
