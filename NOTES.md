@@ -13,3 +13,10 @@
 4. My call ends, however many ties my data has.
 5. I'm told of every row where a lower percentile's prediction exceeds a higher one's, and of no other.
 6. None of my numbers is ever rounded.
+
+## Other rules
+- Where more observations lie on a plane than it has coefficients, the order of the rows decides which are named as its support.
+- A percentile that's given twice gets the same fit twice, and each copy has its own crossings.
+- With no percentiles, the observations are still checked, and the report is empty.
+- With no predictors, a fit is the nearest-rank percentile of the outcomes. With no intercept either, it predicts 0.
+- `Fraction.read` refuses exponents, spaces and thousands separators.
