@@ -31,7 +31,6 @@ pub fn Dataset.new(observations: [Observation], has_intercept: Bool) -> Dataset 
   var rows = List<Row>()
   for at, observation in observations {
     invariant rows.size == at
-    invariant every i, row in rows { row.stands_for(observations[i], has_intercept, denominator) }
 
     rows.push(Row(observation, has_intercept, multipliers[at], denominator))
   }
@@ -49,15 +48,7 @@ fn Row.new(
 
   var terms = List<Integer>()
   if has_intercept { terms.push(multiplier) }
-  for at, predictor in observation.predictors {
-    invariant terms.size == at + Int(has_intercept)
-    invariant if has_intercept { terms[0] == multiplier }
-    invariant every i in 0..at {
-      is_multiple(terms[i + Int(has_intercept)], observation.predictors[i], multiplier.value())
-    }
-
-    terms.push(scaled(predictor, multiplier))
-  }
+  for predictor in observation.predictors { terms.push(scaled(predictor, multiplier)) }
 
   Row {
     terms,

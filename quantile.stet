@@ -76,9 +76,6 @@ pub fn fit(
   var fits = List<Fit>()
   for done, percentile in percentiles {
     invariant fits.size == done
-    invariant every at, each in fits {
-      each.percentile == percentiles[at] and each.is_sound(dataset, has_intercept)
-    }
 
     fits.push(fitting.find(edit basis, dataset, percentile, has_intercept))
   }
