@@ -11,12 +11,14 @@ pub data Crossing { row: Size, lower: Size, higher: Size }
 // Returns each crossing once, in order of `row`, then `lower`, then `higher`.
 internal fn find(fits: [Fit], rows: [Row]) -> List<Crossing> {
   claim are_all_crossings(result, fits, rows)
+  claim are_in_order(result)
 
   var crossings = List<Crossing>()
   pairs = rising_pairs(fits)
   for at, row in rows {
     invariant every each in crossings { is_crossing(each.row, each.lower, each.higher, fits, rows) }
     invariant has_crossings_of(crossings, fits, rows, at)
+    invariant are_in_order(crossings) and every each in crossings { each.row < at }
 
     heights = fits.map(fit => whole.dot(row.terms, fit.plane.numerators))
     for done, pair in pairs {
@@ -29,6 +31,14 @@ internal fn find(fits: [Fit], rows: [Row]) -> List<Crossing> {
         if predicts_more(fits[each.0], fits[each.1], row) {
           crossings.has(Crossing { row: at, lower: each.0, higher: each.1 })
         }
+      }
+
+      invariant are_in_order(crossings)
+      invariant every each in crossings {
+        each.row < at
+          or (each.row == at and every later in done..pairs.size {
+            is_earlier_pair((each.lower, each.higher), pairs[later])
+          })
       }
 
       (lower, higher) = pair
@@ -52,9 +62,16 @@ fn rising_pairs(fits: [Fit]) -> List<(Size, Size)> {
     }
   }
 
+  claim are_pairs_in_order(result)
+
   var pairs = List<(Size, Size)>()
   for lower, a in fits {
+    invariant are_pairs_in_order(pairs) and every pair in pairs { pair.0 < lower }
+
     for higher, b in fits {
+      invariant are_pairs_in_order(pairs)
+      invariant every pair in pairs { is_earlier_pair(pair, (lower, higher)) }
+
       if a.percentile.compare(b.percentile) < 0 { pairs.push((lower, higher)) }
     }
   }
@@ -65,6 +82,27 @@ fn rising_pairs(fits: [Fit]) -> List<(Size, Size)> {
 internal spec fn are_all_crossings(crossings: [Crossing], fits: [Fit], rows: [Row]) -> Bool {
   (every each in crossings { is_crossing(each.row, each.lower, each.higher, fits, rows) })
     and has_crossings_of(crossings, fits, rows, rows.size)
+}
+
+// The order is strict, so no crossing comes twice.
+internal spec fn are_in_order(crossings: [Crossing]) -> Bool {
+  every later, b in crossings {
+    every at in 0..later {
+      a = crossings[at]
+      a.row < b.row
+        or (a.row == b.row and is_earlier_pair((a.lower, a.higher), (b.lower, b.higher)))
+    }
+  }
+}
+
+spec fn are_pairs_in_order(pairs: [(Size, Size)]) -> Bool {
+  every later, pair in pairs {
+    every at in 0..later { is_earlier_pair(pairs[at], pair) }
+  }
+}
+
+spec fn is_earlier_pair(a: (Size, Size), b: (Size, Size)) -> Bool {
+  a.0 < b.0 or (a.0 == b.0 and a.1 < b.1)
 }
 
 // No crossing in the first `count` rows is left out.

@@ -66,6 +66,8 @@ pub fn fit(
     )
   }
 
+  claim if succeeds { crossings.are_in_order(result.crossings) }
+
   check_input(observations, percentiles, has_intercept)
   dataset = Dataset(observations, has_intercept)
   var basis = Basis(dataset) catch dependent {
