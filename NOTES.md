@@ -9,7 +9,7 @@
 ## Rules that must always hold
 1. No other plane has a smaller lopsided error than the fit that I get.
 2. With an intercept, the share of my observations strictly below a fit is at most its percentile, and the share strictly above is at most the rest.
-3. A fit passes exactly through each observation that's named as supporting it.
+3. A fit passes exactly through each observation that's named as supporting it, and no other plane passes through them all.
 4. My call ends, however many ties my data has.
 5. I'm told of every row where a lower percentile's prediction exceeds a higher one's, and of no other.
 6. None of my numbers is ever rounded.

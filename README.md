@@ -58,6 +58,7 @@ The pivoting also checks that it never returns to the same supporting observatio
 
 **Proved, for calls that return.**
 - There's a fit for each percentile, in order.
+- The support pins the plane: its observations are independent, so no other plane passes through them all.
 - Every crossing is reported once, in order of `row`, `lower` and `higher`, and everything that's reported is a crossing.
 - The checks and crossings work on your observations scaled to whole numbers. That scaling loses nothing, and the coefficients that you get are exactly those that were checked.
 

@@ -3,6 +3,7 @@ import big { Integer }
 import ./dataset { Dataset, Row }
 import ./fraction { Fraction }
 import ./plane { Plane, Rates }
+import ./shift { Shift }
 import ./whole
 
 part proofs/duality
@@ -89,6 +90,41 @@ pub spec fn rests_on(plane: Plane, support: [Size], dataset: Dataset) -> Bool {
     and every row in support {
       row < dataset.rows.size and plane.exact_residual(dataset.rows[row]) == 0
     }
+}
+
+// No plane with other coefficients passes through these rows.
+pub spec fn is_only_plane_on(plane: Plane, support: [Size], dataset: Dataset) -> Bool {
+  every rival: Plane {
+    if rival.numerators.size == dataset.width and rests_on(rival, support, dataset) {
+      plane.has_coefficients_of(rival)
+    }
+  }
+}
+
+// The difference between two planes on the same rows is a shift that moves none of those rows.
+pub proof fn support_leaves_one_plane(plane: Plane, support: [Size], dataset: Dataset) {
+  require plane.numerators.size == dataset.width
+  require rests_on(plane, support, dataset), shift.fixes_a_plane(support, dataset)
+
+  claim is_only_plane_on(plane, support, dataset)
+
+  prove every rival: Plane {
+    if rival.numerators.size == dataset.width and rests_on(rival, support, dataset) {
+      plane.has_coefficients_of(rival)
+    }
+  } by {
+    (ours, theirs) = (Shift.of(plane.numerators), Shift.of(rival.numerators))
+    (a, b) = (rival.denominator.value(), -plane.denominator.value())
+    difference = Shift.mix(a, ours, b, theirs, dataset.width)
+    prove every row in support { difference.lift(dataset.rows[row]) == 0 } by {
+      shift.lift_is_dot(plane.numerators, dataset.rows[row])
+      shift.lift_is_dot(rival.numerators, dataset.rows[row])
+      shift.lift_is_linear(dataset.rows[row], a, ours, b, theirs, 1, difference)
+    }
+
+    prove difference.is_zero_in(0, dataset.width)
+    prove every at in 0..dataset.width { difference.amount(at) == 0 }
+  }
 }
 
 // Checks that neither side of the plane has more than its share of the rows.

@@ -30,6 +30,9 @@ internal fn find(
   percentile: Fraction,
   has_intercept: Bool,
 ) -> Fit {
+  proved require basis.is_for(dataset)
+
+  claim basis.is_for(dataset)
   claim result.percentile == percentile and result.is_sound(dataset, has_intercept)
 
   solution = simplex.solve(edit basis, dataset, percentile)
@@ -41,6 +44,8 @@ internal fn find(
   if not certificate.is_supported(plane, solution.support, dataset) {
     panic("a plane passes through its pins")
   }
+
+  proof certificate.support_leaves_one_plane(plane, solution.support, dataset)
 
   if has_intercept and not certificate.is_within_shares(plane, dataset, percentile) {
     panic("the least loss leaves each side within its share")
@@ -86,6 +91,7 @@ internal spec fn Fit.is_sound(self, dataset: Dataset, has_intercept: Bool) -> Bo
     and (every at, slope in @slopes { is_coefficient(slope, @plane, at + Int(has_intercept)) })
     and certificate.has_least_loss(@plane, dataset, @percentile)
     and certificate.rests_on(@plane, @support, dataset)
+    and certificate.is_only_plane_on(@plane, @support, dataset)
     and if has_intercept { certificate.keeps_shares(@plane, dataset.rows, @percentile) }
 }
 

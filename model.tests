@@ -47,7 +47,7 @@ fn plane_through(chosen: [List<Int>], rows: [List<Int>], percent: Int) -> Candid
   Candidate { numerators, denominator: signed.abs(), loss }
 }
 
-fn determinant(matrix: [List<Int>]) -> Int {
+pub fn determinant(matrix: [List<Int>]) -> Int {
   if matrix.is_empty() { return 1 }
   var total = 0
   for column, entry in matrix[0] {

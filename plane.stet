@@ -7,6 +7,13 @@ import ./whole { Positive }
 // Its coefficients are its numerators, each over the one denominator.
 pub data Plane { numerators: List<Integer>, denominator: Positive }
 
+pub spec fn Plane.has_coefficients_of(self, other: Plane) -> Bool {
+  every at, numerator in @numerators {
+    numerator.value() * other.denominator.value()
+      == whole.value_at(other.numerators, at) * @denominator.value()
+  }
+}
+
 // The row's outcome minus its prediction, times the plane's denominator.
 pub fn Plane.residual(self, row: Row) -> Integer {
   require row.terms.size == @numerators.size

@@ -77,7 +77,7 @@ pub fn fit(
   // Each fit starts from the one before, which saves pivots and doesn't change the answer.
   var fits = List<Fit>()
   for done, percentile in percentiles {
-    invariant fits.size == done
+    invariant fits.size == done and basis.is_for(dataset)
 
     fits.push(fitting.find(edit basis, dataset, percentile, has_intercept))
   }

@@ -92,6 +92,22 @@ test "the promises hold in the caller's own numbers" (seed: u64) {
   }
 }
 
+test "two copies of one point don't pin a line" {
+  points = observed("1 5, 1 5, 2 7, 3 9")
+  line = fit_one(points, 50)
+  expect line.intercept == number("3") and line.slopes == numbers("2")
+  expect line.support.size == 2 and points[line.support[0]] != points[line.support[1]]
+}
+
+// With so few values, most planes have more rows on them than they need.
+test "only one plane passes through a fit's support" (seed: u64, has_intercept: Bool) {
+  var rng = random.new(seed)
+  rows = model.random_rows(edit rng, 30, 3, 1) + [[0, 0, 0], [1, 0, 0], [0, 1, 0]]
+  support = fit_one(observations_of(rows), 1 + rng.below(99), has_intercept).support
+  terms = support.map(row => if has_intercept { [1] + rows[row][..2] } else { copy rows[row][..2] })
+  expect terms.size == 2 + Int(has_intercept) and model.determinant(terms) != 0
+}
+
 test "a fit doesn't depend on the other percentiles, or on the order of the rows" (seed: u64) {
   observations = tied_observations(seed)
   percents = [75, 25, 50, 25]

@@ -7,10 +7,11 @@
 // the pinned rows lie on the plane, and it never meets two rows at once. So every step really moves
 // the plane, to a lower loss or to lower coefficients at the same loss, and no basis comes back.
 import big { Integer }
-import ./basis { Basis }
+import ./basis { Basis, pins_fix_a_plane }
 import ./dataset { Dataset }
 import ./fraction { Fraction }
 import ./plane { Plane, Rates }
+import ./shift
 import ./whole
 
 // The pulls are the evidence that `certificate.is_certified` asks for.
@@ -36,10 +37,17 @@ data Meeting { row: Size, side: Side, gap: Integer, speed: Integer }
 // Pivots from any basis to the best one. If several planes have the least loss, that's the one with
 // the lowest first coefficient, then the lowest second, and so on.
 pub fn solve(edit basis: Basis, dataset: Dataset, percentile: Fraction) -> Solution {
+  proved require basis.is_for(dataset)
+
+  claim basis.is_for(dataset) and shift.fixes_a_plane(result.support, dataset)
+
   rates = Rates(percentile)
   var visited = Set<List<Size>>()
   loop {
+    invariant basis.is_for(dataset)
+
     support = basis.pins.map(pin => pin.row)
+    proof pins_fix_a_plane(basis, support, dataset)
     if not visited.add(support) { panic("the nudges keep a basis from coming back") }
 
     plane = basis.plane(dataset)
