@@ -58,11 +58,12 @@ The pivoting also checks that it never returns to the same supporting observatio
 
 **Proved, for calls that return.**
 - There's a fit for each percentile, in order.
+- Input is refused just when something is wrong with it, and the `Problem` carries a percentile, row or count that really is at fault, or the first dependent predictor.
 - The support pins the plane: its observations are independent, so no other plane passes through them all.
 - Every crossing is reported once, in order of `row`, `lower` and `higher`, and everything that's reported is a crossing.
 - The checks and crossings work on your observations scaled to whole numbers. That scaling loses nothing, and the coefficients that you get are exactly those that were checked.
 
 **Only tested.**
-- That valid input gets a fit, without a panic, and that other input gets the right `Problem`. Fits are compared with a model that tries every plane, which also covers the choice among equally good planes, and the value of `loss`.
+- That valid input gets a fit without a panic, and the wording of each `Problem`. Fits are compared with a model that tries every plane, which also covers the choice among equally good planes, and the value of `loss`.
 - That tied data ends. Each pivot on ties is compared with the one on the same data with its ties really broken, and test/large.stet fits up to 50,000 tied rows.
 - `predict`, and a `Fraction`'s reading, printing and arithmetic.

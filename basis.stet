@@ -23,7 +23,11 @@ pub data DependentColumn { column: Size }
 
 // Pins a plane to the first rows that are enough to fix it.
 pub fn Basis.new(dataset: Dataset) -> Basis fails DependentColumn {
-  claim if succeeds { result.is_for(dataset) }
+  claim if succeeds {
+    result.is_for(dataset) and shift.are_independent(dataset.width, dataset)
+  }
+
+  claim if fails DependentColumn { column } { shift.is_first_dependent(column, dataset) }
 
   // Each pin starts by moving one coefficient alone, and its row means nothing until its pivot.
   pins = List.filled_by(dataset.width, column => Pin { row: 0, direction: axis(dataset, column) })
@@ -32,14 +36,18 @@ pub fn Basis.new(dataset: Dataset) -> Basis fails DependentColumn {
   for column in 0..dataset.width {
     invariant basis.is_inverse(column, dataset)
 
-    row = dataset.rows.find_where(row => not basis.pins[column].lift(row).is_zero())
-      else fail DependentColumn { column }
+    proof placed_columns_are_independent(basis, column, dataset)
+    row = dataset.rows.find_where(row => not basis.pins[column].lift(row).is_zero()) else {
+      proof idle_pin_is_dependent(basis, column, dataset)
+      fail DependentColumn { column }
+    }
 
     spec before = basis
     basis.pivot(dataset, column, row)
     proof pivot_keeps_inverse(basis, before, column, row, column, dataset)
   }
 
+  proof placed_columns_are_independent(basis, dataset.width, dataset)
   spec unsorted = basis
   basis.pins.sort_by(pin => pin.row)
   proof order_of_pins_is_ignored(basis, unsorted, dataset)
@@ -51,7 +59,12 @@ fn axis(dataset: Dataset, column: Size) -> List<Integer> {
 }
 
 // How far the pin's direction raises a plane at this row.
-pub fn Pin.lift(self, row: Row) -> Integer { whole.dot(row.terms, @direction) }
+pub fn Pin.lift(self, row: Row) -> Integer {
+  claim result.value() == Shift.of(@direction).lift(row)
+
+  proof shift.lift_is_dot(@direction, row)
+  whole.dot(row.terms, @direction)
+}
 
 // Moves the pin at `slot` to the row `entering`, where its lift mustn't be 0.
 pub fn Basis.swap(edit self, dataset: Dataset, slot: Size, entering: Size) {
@@ -86,7 +99,6 @@ fn Basis.pivot(edit self, dataset: Dataset, slot: Size, entering: Size) {
   lift = @pins[slot].lift(row)
   raising = @pins[slot].direction.map(n => n.mul_int(lift.sign()))
   determinant: Positive = lift.abs()
-  proof shift.lift_is_dot(@pins[slot].direction, row)
   prove lift.value() == (old self).direction(slot).lift(row)
   prove every column in 0..dataset.width {
     raising[column].value()
@@ -105,7 +117,6 @@ fn Basis.pivot(edit self, dataset: Dataset, slot: Size, entering: Size) {
 
     if at == slot { continue }
     excess = @pins[at].lift(row)
-    proof shift.lift_is_dot(@pins[at].direction, row)
     combine(edit @pins[at].direction, determinant, excess, raising, @determinant)
     prove eliminates(@pins[at], old self, at, slot, row, dataset.width)
   }

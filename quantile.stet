@@ -7,6 +7,7 @@ import ./crossings
 import ./dataset { Dataset }
 import ./fitting
 import ./fraction
+import ./shift
 import ./whole
 
 pub type Crossing = crossings.Crossing
@@ -68,6 +69,24 @@ pub fn fit(
 
   claim if succeeds { crossings.are_in_order(result.crossings) }
 
+  // Input is refused just when something is wrong with it, and the problem names what that is.
+  claim if succeeds {
+    is_well_formed(observations, percentiles, has_intercept)
+      and shift.are_independent(
+        width_of(observations, has_intercept),
+        Dataset(observations, has_intercept),
+      )
+  }
+
+  claim if fails Problem(problem) {
+    if problem is :dependent_predictor(at) {
+      is_well_formed(observations, percentiles, has_intercept)
+        and shift.is_first_dependent(at + Int(has_intercept), Dataset(observations, has_intercept))
+    } else {
+      is_flaw(problem, observations, percentiles, has_intercept)
+    }
+  }
+
   check_input(observations, percentiles, has_intercept)
   dataset = Dataset(observations, has_intercept)
   var basis = Basis(dataset) catch dependent {
@@ -87,6 +106,9 @@ pub fn fit(
 
 fn check_input(observations: [Observation], percentiles: [Fraction], has_intercept: Bool)
     fails Problem {
+  claim succeeds == is_well_formed(observations, percentiles, has_intercept)
+  claim if fails Problem(problem) { is_flaw(problem, observations, percentiles, has_intercept) }
+
   for percentile in percentiles {
     if percentile.compare(Fraction.from_int(0)) <= 0
         or percentile.compare(Fraction.from_int(1)) >= 0 {
@@ -101,4 +123,41 @@ fn check_input(observations: [Observation], percentiles: [Fraction], has_interce
 
   needed = first.predictors.size + Int(has_intercept)
   if observations.size < needed { fail :too_few_observations(needed) }
+}
+
+spec fn is_well_formed(
+  observations: [Observation],
+  percentiles: [Fraction],
+  has_intercept: Bool,
+) -> Bool {
+  (every percentile in percentiles { is_share(percentile) })
+    and observations.size >= max(1, width_of(observations, has_intercept))
+    and every each in observations { each.predictors.size == observations[0].predictors.size }
+}
+
+// The problem is one that can be seen without pivoting, and what it says of the input is true.
+spec fn is_flaw(
+  problem: Problem,
+  observations: [Observation],
+  percentiles: [Fraction],
+  has_intercept: Bool,
+) -> Bool {
+  match problem {
+    :percentile_out_of_range(wrong) => percentiles.has(wrong) and not is_share(wrong)
+    :no_observations => observations.size == 0
+    :uneven_row(row) => row < observations.size
+      and observations[row].predictors.size != observations[0].predictors.size
+    :too_few_observations(needed) =>
+      needed == width_of(observations, has_intercept) and 0 < observations.size < needed
+    :dependent_predictor(_) => false
+  }
+}
+
+spec fn is_share(number: Fraction) -> Bool {
+  0 < number.numerator.value() < number.denominator.value()
+}
+
+// How many coefficients a fit has.
+spec fn width_of(observations: [Observation], has_intercept: Bool) -> Int {
+  Int(has_intercept) + if observations.size == 0 { 0 } else { observations[0].predictors.size }
 }

@@ -40,10 +40,20 @@ test "numbers that no float could tell apart are kept apart" {
   expect fit(observed("1, 2, 3"), numbers(tiny)).fits[0].support == [0]
 }
 
+fn problem_with(
+  observations: [Observation],
+  percentiles: [Fraction],
+  has_intercept: Bool = true,
+) -> Problem? {
+  _ = fit(observations, percentiles, has_intercept) catch problem { return problem }
+  none
+}
+
 test "input that can't be fitted is refused" {
   median = numbers("0.5")
   wrong = number(each("0", "1", "90", "-0.5"))
-  expect fit(observed("1 2, 2 3"), median + [wrong]) fails :percentile_out_of_range(_)
+  expect problem_with(observed("1 2, 2 3"), median + [wrong] + median)
+    == :percentile_out_of_range(wrong)
   expect fit([], median) fails :no_observations
   expect fit(observed("1 2, 2 3, 4"), median) fails :uneven_row(2)
   expect fit(observed("1 2 3, 2 5 4"), median) fails :too_few_observations(3)
@@ -51,6 +61,43 @@ test "input that can't be fitted is refused" {
   expect fit(observed("1 2 1, 2 4 7, 3 6 2"), median, each(true, false)) fails :dependent_predictor(
     1
   )
+}
+
+fn refusal(rows: Str, percentiles: Str, has_intercept: Bool) -> Text {
+  observations = if rows.is_empty() { List<Observation>() } else { observed(rows) }
+  problem = problem_with(observations, numbers(percentiles), has_intercept) else return "fitted"
+  "{problem}"
+}
+
+test refusal {
+  "1 2, 2 3", "0.5 90 0.9", true                     => "a percentile has to be between 0 and 1, as 0.9 is for the 90th, but one is 90"
+  "", "0.5", true                                    => "there are no observations"
+  "1 2, 2 3, 4, 5 6", "0.5", true                    => "observations 0 and 2 have different numbers of predictors"
+  "1 2, 2 3 4", "0.5", true                          => "observations 0 and 1 have different numbers of predictors"
+  "1 2 3 4", "0.5", true                             => "the fit needs at least 4 observations"
+  "1 2 3 4", "0.5", false                            => "the fit needs at least 3 observations"
+  "1 0 3, 0 1 4", "0.5", false                       => "fitted"
+  "1 7 0 1, 2 7 1 2, 3 7 0 4, 4 7 5 8", "0.5", true  => "predictor 1 adds nothing to the terms before it, so its slope can't be found"
+  "1 7 0 1, 2 7 1 2, 3 7 0 4, 4 7 5 8", "0.5", false => "fitted"
+  "0 1, 0 2", "0.5", false                           => "predictor 0 adds nothing to the terms before it, so its slope can't be found"
+}
+
+test "the observations are checked even with no percentiles" {
+  expect fit([], []) fails :no_observations
+  expect fit(observed("5 1, 5 2"), []) fails :dependent_predictor(0)
+}
+
+// Columns are independent just when some choice of rows fixes a plane in them.
+test "the predictor that's named is the first that adds nothing" (seed: u64, has_intercept: Bool) {
+  var rng = random.new(seed)
+  rows = model.random_rows(edit rng, 4, 4, 1).map(row => row.map(n => n.abs()))
+  first = [0, 1, 2].first_where(predictor => {
+    terms = rows.map(row => List.filled(Int(has_intercept), 1) + row[..=predictor] + [0])
+    model.best_plane(terms, Int(has_intercept) + predictor + 1, 50) is none
+  })
+
+  expect problem_with(observations_of(rows), numbers("0.5"), has_intercept)
+    == first.map(at => Problem.dependent_predictor(at))
 }
 
 test "fits to fractions match the plain model's" (seed: u64, has_intercept: Bool) {

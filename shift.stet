@@ -45,6 +45,27 @@ pub spec fn fixes_a_plane(support: [Size], dataset: Dataset) -> Bool {
   }
 }
 
+// This column of the dataset is a linear combination of the ones before it.
+pub spec fn is_dependent(column: Int, dataset: Dataset) -> Bool {
+  any shift: Shift { shift.cancels(column, dataset) }
+}
+
+pub spec fn is_first_dependent(column: Int, dataset: Dataset) -> Bool {
+  0 <= column < dataset.width and is_dependent(column, dataset) and are_independent(column, dataset)
+}
+
+// None of the first `count` columns is dependent.
+pub spec fn are_independent(count: Int, dataset: Dataset) -> Bool {
+  every column in 0..count { not is_dependent(column, dataset) }
+}
+
+// The shift changes this column's coefficient and no later one, and yet it moves no row.
+pub spec fn Shift.cancels(self, column: Int, dataset: Dataset) -> Bool {
+  @amount(column) != 0
+    and @is_zero_in(column + 1, dataset.width)
+    and every row in dataset.rows { @lift(row) == 0 }
+}
+
 pub proof fn lift_is_dot(numbers: [Integer], row: Row) {
   claim Shift.of(numbers).lift(row) == whole.dot_value(row.terms, numbers)
 }

@@ -303,3 +303,30 @@ proof fn order_of_pins_is_ignored(after: Basis, before: Basis, dataset: Dataset)
   prove after.is_inverse_by_rows(dataset)
   slots_are_rows(after, dataset)
 }
+
+proof fn placed_columns_are_independent(basis: Basis, placed: Int, dataset: Dataset) {
+  require basis.is_inverse(placed, dataset)
+
+  claim shift.are_independent(placed, dataset)
+
+  prove every column in 0..placed {
+    every change: Shift {
+      if change.cancels(column, dataset) { basis.holds_still(change, placed, dataset) }
+    }
+  }
+}
+
+// The next pin's direction changes no later coefficient, since the later pins still hold those.
+proof fn idle_pin_is_dependent(basis: Basis, placed: Int, dataset: Dataset) {
+  require basis.is_inverse(placed, dataset), placed < dataset.width
+  require every row in dataset.rows { basis.direction(placed).lift(row) == 0 }
+
+  claim shift.is_dependent(placed, dataset)
+
+  idle = basis.direction(placed)
+  prove every column in placed..dataset.width {
+    idle.amount(column) == basis.movement(idle, column, placed, dataset)
+  }
+
+  prove idle.cancels(placed, dataset)
+}
