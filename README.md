@@ -54,7 +54,7 @@ On one core, a percentile of noisy data with two decimal places takes about 7 se
 - With an intercept, the share of observations strictly below a fit is at most its percentile, and the share strictly above is at most the rest.
 - A fit has a different supporting observation for each coefficient, and their residuals are exactly zero.
 
-The pivoting also checks that it never returns to the same supporting observations, so a bug in its handling of ties would panic, and not loop forever.
+It's also proved that every call of `fit` ends, however many ties the data has. That too rests on a check: the pivoting panics sooner than return to the same supporting observations, and there are only so many choices of those.
 
 **Proved, for calls that return.**
 - There's a fit for each percentile, in order.
@@ -65,5 +65,5 @@ The pivoting also checks that it never returns to the same supporting observatio
 
 **Only tested.**
 - That valid input gets a fit without a panic, and the wording of each `Problem`. Fits are compared with a model that tries every plane, which also covers the choice among equally good planes, and the value of `loss`.
-- That tied data ends. Each pivot on ties is compared with the one on the same data with its ties really broken, and test/large.stet fits up to 50,000 tied rows.
+- That tied data ends in a fit, and not in that panic. Each pivot on ties is compared with the one on the same data with its ties really broken, and has to make progress there, and test/large.stet fits up to 50,000 tied rows.
 - `predict`, and a `Fraction`'s reading, printing and arithmetic.

@@ -52,6 +52,7 @@ pub fn fit(
   percentiles: [Fraction],
   has_intercept: Bool = true,
 ) -> Report fails Problem {
+  claim terminates
   claim if succeeds {
     result.fits.size == percentiles.size and every at, each in result.fits {
       each.percentile == percentiles[at]

@@ -14,6 +14,8 @@ import ./plane { Plane, Rates }
 import ./shift
 import ./whole
 
+part proofs/counting
+
 // The pulls are the evidence that `certificate.is_certified` asks for.
 pub data Solution { plane: Plane, support: List<Size>, pulls: List<Integer> }
 
@@ -39,12 +41,19 @@ data Meeting { row: Size, side: Side, gap: Integer, speed: Integer }
 pub fn solve(edit basis: Basis, dataset: Dataset, percentile: Fraction) -> Solution {
   proved require basis.is_for(dataset)
 
+  claim terminates
   claim basis.is_for(dataset) and shift.fixes_a_plane(result.support, dataset)
 
   rates = Rates(percentile)
   var visited = Set<List<Size>>()
   loop {
     invariant basis.is_for(dataset)
+    invariant every each in visited { is_choice(each, dataset) }
+    invariant visited.size <= dataset.rows.size.power(dataset.width) by {
+      choices_are_limited(visited.keys(), dataset)
+    }
+
+    decreases dataset.rows.size.power(dataset.width) - visited.size
 
     support = basis.pins.map(pin => pin.row)
     proof pins_fix_a_plane(basis, support, dataset)

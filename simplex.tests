@@ -73,3 +73,43 @@ test "each step on tied data is the one that real nudges would give" (seed: u64)
     basis.swap(tied, tilt.slot, entering)
   }
 }
+
+// A plane's loss and then its coefficients, which every step has to lower.
+fn standing(basis: Basis, dataset: Dataset, percentile: Fraction) -> List<Fraction> {
+  plane = basis.plane(dataset)
+  ([plane.loss(dataset, percentile)] + plane.numerators).filter_map(
+    n => Fraction.from_ratio(n, plane.denominator)
+  )
+}
+
+// Repeated rows make the most ties, and swaps at random give starts that `Basis.new` wouldn't.
+test "from any start, each step on tied data makes progress, so no basis comes back" (seed: u64) {
+  var rng = random.new(seed)
+  kinds = model.random_rows(edit rng, 10, 2 + rng.below(3), 1)
+  tied = Dataset(
+    observations_of(List.filled_by(24, _ => kinds[rng.below(kinds.size)])),
+    rng.below(2) == 0,
+  )
+  untied = nudged(tied)
+  var basis = Basis(tied) catch _ { return }
+  for percent in [50, 25, 90, 75, 1] {
+    for slot in 0..tied.width {
+      entering = rng.below(tied.rows.size)
+      if not basis.pins[slot].lift(tied.rows[entering]).is_zero() {
+        basis.swap(tied, slot, entering)
+      }
+    }
+
+    percentile = Fraction.percent(percent)
+    rates = Rates(percentile)
+    loop {
+      before = standing(basis, untied, percentile)
+      position = Position(basis, basis.plane(tied), tied, rates)
+      tilt = best_tilt(basis, position, tied, rates) else break
+      basis.swap(tied, tilt.slot, stopping_row(tilt, basis, position, tied, rates))
+      after = standing(basis, untied, percentile)
+      changes = List.filled_by(after.size, at => after[at].compare(before[at]))
+      expect changes.first_where(change => change != 0) == -1
+    }
+  }
+}
