@@ -11,8 +11,10 @@
 2. With an intercept, the share of my observations strictly below a fit is at most its percentile, and the share strictly above is at most the rest.
 3. A fit passes exactly through each observation that's named as supporting it, and no other plane passes through them all.
 4. My call ends, however many ties my data has.
-5. I'm told of every row where a lower percentile's prediction exceeds a higher one's, and of no other.
+5. I'm told of every row where a lower percentile's prediction exceeds a higher one's, once for each pair of fits, and of no other.
 6. None of my numbers is ever rounded.
+7. Two of my numbers are `==` just when their values are equal.
+8. My input is refused only if something is wrong with it, and I'm told what.
 
 ## Other rules
 - Where more observations lie on a plane than it has coefficients, the order of the rows decides which are named as its support.

@@ -62,6 +62,7 @@ It's also proved that every call of `fit` ends, however many ties the data has. 
 - The support pins the plane: its observations are independent, so no other plane passes through them all.
 - Every crossing is reported once, in order of `row`, `lower` and `higher`, and everything that's reported is a crossing.
 - The checks and crossings work on your observations scaled to whole numbers. That scaling loses nothing, and the coefficients that you get are exactly those that were checked.
+- Every `Fraction` is in lowest terms, and so `==` is true just for equal values. This supposes that the `big` library's gcd is right, which is only tested.
 
 **Only tested.**
 - That valid input gets a fit without a panic, and the wording of each `Problem`. Fits are compared with a model that tries every plane, which also covers the choice among equally good planes, and the value of `loss`.

@@ -2,10 +2,27 @@
 import big { Integer, Nat }
 import ./whole { Positive }
 
+part proofs/lowest_terms
+
 // A fraction is kept in lowest terms, so `==` compares values. Use `compare` for their order.
 pub type Fraction { pub readonly numerator: Integer, pub readonly denominator: Positive }
+  claim if whole.is_gcd_right() { @is_in_lowest_terms() }
 
 pub Fraction is Equal
+
+spec fn Fraction.is_in_lowest_terms(self) -> Bool {
+  whole.euclid(@numerator.magnitude.value(), @denominator.value()) == 1
+}
+
+pub proof fn equality_is_by_value(a: Fraction, b: Fraction) {
+  require whole.is_gcd_right()
+
+  claim (a == b) == (not is_less(a, b) and not is_less(b, a))
+
+  a.numerator.equals_by_value(b.numerator)
+  a.denominator.equals_by_value(b.denominator)
+  if not is_less(a, b) and not is_less(b, a) { equal_values_have_one_denominator(a, b) }
+}
 
 pub fn Fraction.from_int(n: Int) -> Fraction { Fraction.from_integer(Integer.from_int(n)) }
 
@@ -34,11 +51,18 @@ internal fn in_lowest_terms(numerator: Integer, denominator: Integer) -> Fractio
     == numerator.value() * result.denominator.value()
 
   gcd = whole.gcd(numerator, denominator)
+  spec common = gcd.value()
   factor = if denominator.negative { gcd.neg() } else { gcd }
-  Fraction {
-    numerator: whole.divide_exactly(numerator, factor),
-    denominator: whole.divide_exactly(denominator, factor),
+  top = whole.divide_exactly(numerator, factor)
+  bottom: Positive = whole.divide_exactly(denominator, factor)
+  proof if whole.is_gcd_right() {
+    prove common == whole.euclid(numerator.magnitude.value(), denominator.magnitude.value())
+    prove top.magnitude.value() * common == numerator.magnitude.value()
+    prove bottom.value() * common == denominator.magnitude.value()
+    quotients_share_no_factor(top.magnitude.value(), bottom.value(), common)
   }
+
+  Fraction { numerator: top, denominator: bottom }
 }
 
 pub fn Fraction.add(self, other: Fraction) -> Fraction {

@@ -6,7 +6,30 @@ pub type Positive = Integer where not it.negative and not it.is_zero()
 pub fn zero() -> Integer { Integer.from_int(0) }
 pub fn one() -> Integer { Integer.from_int(1) }
 
-pub fn gcd(a: Integer, b: Integer) -> Integer { a.magnitude.gcd(b.magnitude).to_integer() }
+pub fn gcd(a: Integer, b: Integer) -> Integer {
+  tested claim result.value() == euclid(a.magnitude.value(), b.magnitude.value())
+
+  a.magnitude.gcd(b.magnitude).to_integer()
+}
+
+// `big` tests its gcd but doesn't prove it, so a proof that needs it has to suppose this. Euclid's
+// algorithm could be proved here, but it takes up to ten times as long.
+pub spec fn is_gcd_right() -> Bool {
+  every a: Integer {
+    every b: Integer {
+      if gcd(a, b) returns found {
+        found.value() == euclid(a.magnitude.value(), b.magnitude.value())
+      }
+    }
+  }
+}
+
+// The greatest common divisor of two numbers that aren't negative.
+pub spec fn euclid(a: Int, b: Int) -> Int {
+  decreases max(b, 0)
+
+  if b <= 0 { a } else { euclid(b, a.floor_mod(b)) }
+}
 
 pub fn lcm(a: Positive, b: Positive) -> Positive { a.mul(divide_exactly(b, gcd(a, b))) }
 
