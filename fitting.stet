@@ -4,6 +4,7 @@ import ./certificate
 import ./dataset { Dataset }
 import ./fraction { Fraction }
 import ./plane { Plane }
+import ./ratio { Ratio }
 import ./simplex
 
 // The best plane for one percentile.
@@ -74,9 +75,35 @@ fn coefficients_of(plane: Plane) -> List<Fraction> {
 pub fn Fit.predict(self, predictors: [Fraction]) -> Fraction {
   require predictors.size == @slopes.size
 
+  claim result.value().same_as(@height(predictors))
+
   var total = @intercept
-  for at, slope in @slopes { total = total.add(slope.mul(predictors[at])) }
+  for at, slope in @slopes {
+    invariant total.value().same_as(@height(predictors[..at]))
+
+    spec before = total.value()
+    term = slope.mul(predictors[at])
+    total = total.add(term)
+    proof {
+      exact = slope.value().times(predictors[at].value())
+      ratio.spelling_is_ignored(before, @height(predictors[..at]), term.value(), exact)
+      prove @height(predictors[..at + 1]) == @height(predictors[..at]).plus(exact)
+      ratio.sameness_carries(
+        total.value(),
+        before.plus(term.value()),
+        @height(predictors[..at + 1]),
+      )
+    }
+  }
+
   total
+}
+
+// The intercept, plus each predictor times its slope.
+pub spec fn Fit.height(self, predictors: [Fraction]) -> Ratio {
+  last = predictors.size - 1
+  if not (0 <= last < @slopes.size) { return @intercept.value() }
+  @height(predictors[..last]).plus(@slopes[last].value().times(predictors[last].value()))
 }
 
 // The coefficients that the caller sees are those of a plane that keeps all of the promises.

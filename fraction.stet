@@ -1,5 +1,6 @@
 // Exact numbers of any size, which the package takes and returns.
 import big { Integer, Nat }
+import ./ratio { Ratio }
 import ./whole { Positive }
 
 part proofs/lowest_terms
@@ -10,6 +11,10 @@ pub type Fraction { pub readonly numerator: Integer, pub readonly denominator: P
 
 pub Fraction is Equal
 
+pub spec fn Fraction.value(self) -> Ratio {
+  Ratio { top: @numerator.value(), bottom: @denominator.value() }
+}
+
 spec fn Fraction.is_in_lowest_terms(self) -> Bool {
   whole.euclid(@numerator.magnitude.value(), @denominator.value()) == 1
 }
@@ -17,21 +22,29 @@ spec fn Fraction.is_in_lowest_terms(self) -> Bool {
 pub proof fn equality_is_by_value(a: Fraction, b: Fraction) {
   require whole.is_gcd_right()
 
-  claim (a == b) == (not is_less(a, b) and not is_less(b, a))
+  claim (a == b) == a.value().same_as(b.value())
 
   a.numerator.equals_by_value(b.numerator)
   a.denominator.equals_by_value(b.denominator)
-  if not is_less(a, b) and not is_less(b, a) { equal_values_have_one_denominator(a, b) }
+  if a.value().same_as(b.value()) { equal_values_have_one_denominator(a, b) }
 }
 
-pub fn Fraction.from_int(n: Int) -> Fraction { Fraction.from_integer(Integer.from_int(n)) }
+pub fn Fraction.from_int(n: Int) -> Fraction {
+  claim result.value().same_as(Ratio.of(n))
+
+  Fraction.from_integer(Integer.from_int(n))
+}
 
 pub fn Fraction.from_integer(take n: Integer) -> Fraction {
+  claim result.value().same_as(Ratio.of(n.value()))
+
   Fraction { numerator: n, denominator: whole.one() }
 }
 
 // `percent(90)` is 9/10.
 pub fn Fraction.percent(n: Int) -> Fraction {
+  claim result.value().same_as(Ratio { top: n, bottom: 100 })
+
   in_lowest_terms(Integer.from_int(n), Integer.from_int(100))
 }
 
@@ -41,6 +54,11 @@ pub fn Fraction.from_decimal<D: Decimal>(amount: D) -> Fraction {
 
 // Returns none if the denominator is 0.
 pub fn Fraction.from_ratio(numerator: Integer, denominator: Integer) -> Fraction? {
+  claim (result is none) == (denominator.value() == 0)
+  claim if result is some(quotient) {
+    quotient.value().times(Ratio.of(denominator.value())).same_as(Ratio.of(numerator.value()))
+  }
+
   if denominator.is_zero() { none } else { in_lowest_terms(numerator, denominator) }
 }
 
@@ -66,26 +84,36 @@ internal fn in_lowest_terms(numerator: Integer, denominator: Integer) -> Fractio
 }
 
 pub fn Fraction.add(self, other: Fraction) -> Fraction {
+  claim result.value().same_as(@value().plus(other.value()))
+
   numerator = @numerator.mul(other.denominator).add(other.numerator.mul(@denominator))
   in_lowest_terms(numerator, @denominator.mul(other.denominator))
 }
 
 pub fn Fraction.sub(self, other: Fraction) -> Fraction {
+  claim result.value().same_as(@value().minus(other.value()))
+
   @add(Fraction { numerator: other.numerator.neg(), denominator: other.denominator })
 }
 
 pub fn Fraction.mul(self, other: Fraction) -> Fraction {
+  claim result.value().same_as(@value().times(other.value()))
+
   in_lowest_terms(@numerator.mul(other.numerator), @denominator.mul(other.denominator))
 }
 
 // Returns none if the divisor is 0.
 pub fn Fraction.div(self, divisor: Fraction) -> Fraction? {
+  claim (result is none) == (divisor.numerator.value() == 0)
+  claim if result is some(quotient) { quotient.value().times(divisor.value()).same_as(@value()) }
+
   Fraction.from_ratio(@numerator.mul(divisor.denominator), @denominator.mul(divisor.numerator))
 }
 
 // Returns -1, 0 or 1, as this number is less than, equal to or greater than the other.
 pub fn Fraction.compare(self, other: Fraction) -> Int {
   claim (result < 0) == is_less(self, other) and (result > 0) == is_less(other, self)
+  claim -1 <= result <= 1
 
   @numerator.mul(other.denominator).compare(other.numerator.mul(@denominator))
 }

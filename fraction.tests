@@ -47,3 +47,29 @@ test "rounding happens only when it's asked for" {
   expect number("30.01").to_fixed(0, :ceiling) == "31"
   expect number("1/8").to_float() == 0.125
 }
+
+test "a rounded number is on the side that was asked for, and less than a unit away" (
+  numerator: i16,
+  denominator: Denominator,
+) {
+  exact = ratio(numerator, denominator)
+  for places in 0..=3 {
+    floor = (Int(numerator) * 10.pow(places)).floor_div(denominator)
+    ceiling = (Int(numerator) * 10.pow(places)).ceil_div(denominator)
+    expect number(exact.to_fixed(places, :floor)) == ratio(floor, 10.pow(places))
+    expect number(exact.to_fixed(places, :ceiling)) == ratio(ceiling, 10.pow(places))
+    expect (exact.to_fixed(places).cut('.').1 else "").size == places
+  }
+
+  expect exact.to_float() == F64(numerator) / F64(denominator)
+}
+
+test "a number too large for a float has none" {
+  expect number("1{"0".repeat(400)}").to_float() is none
+}
+
+test "a decimal keeps its value" (units: i32) {
+  price = Usd.units(units)
+  expect Fraction.from_decimal(price) == ratio(units, 100)
+  expect number("{price}") == ratio(units, 100)
+}

@@ -7,6 +7,7 @@ import ./crossings
 import ./dataset { Dataset }
 import ./fitting
 import ./fraction
+import ./ratio
 import ./shift
 import ./whole
 
@@ -15,6 +16,7 @@ pub type Fit = fitting.Fit
 pub type Fraction = fraction.Fraction
 pub type Observation = dataset.Observation
 pub type Positive = whole.Positive
+pub type Ratio = ratio.Ratio  // This is only for claims.
 
 // The fits are in the order that their percentiles were given. The crossings are in order of their
 // rows, and a row has one for each pair of fits that cross there.
