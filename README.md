@@ -59,6 +59,7 @@ It's also proved that every call of `fit` ends, however many ties the data has. 
 **Proved, for calls that return.**
 - There's a fit for each percentile, in order.
 - Input is refused just when something is wrong with it, and the `Problem` carries a percentile, row or count that really is at fault, or the first dependent predictor.
+- `loss` is exactly the fit's lopsided error on your observations.
 - The support pins the plane: its observations are independent, so no other plane passes through them all.
 - Every crossing is reported once, in order of `row`, `lower` and `higher`, and everything that's reported is a crossing.
 - The checks and crossings work on your observations scaled to whole numbers. That scaling loses nothing, and the coefficients that you get are exactly those that were checked.
@@ -66,6 +67,6 @@ It's also proved that every call of `fit` ends, however many ties the data has. 
 - Every `Fraction` is in lowest terms, and so `==` is true just for equal values. This supposes that the `big` library's gcd is right, which is only tested.
 
 **Only tested.**
-- That valid input gets a fit without a panic, and the wording of each `Problem`. Fits are compared with a model that tries every plane, which also covers the choice among equally good planes, and the value of `loss`.
+- That valid input gets a fit without a panic, and the wording of each `Problem`. Fits are compared with a model that tries every plane, which also covers the choice among equally good planes.
 - That tied data ends in a fit, and not in that panic. Each pivot on ties is compared with the one on the same data with its ties really broken, and has to make progress there, and test/large.stet fits up to 50,000 tied rows.
 - A `Fraction`'s reading, printing and rounding, and `from_decimal`.

@@ -132,7 +132,7 @@ spec fn is_rising(lower: Int, higher: Int, fits: [Fit]) -> Bool {
     and fraction.is_less(fits[lower].percentile, fits[higher].percentile)
 }
 
-spec fn predicts_more(a: Fit, b: Fit, row: Row) -> Bool {
+internal spec fn predicts_more(a: Fit, b: Fit, row: Row) -> Bool {
   whole.dot_value(row.terms, a.plane.numerators) * b.plane.denominator.value()
     > whole.dot_value(row.terms, b.plane.numerators) * a.plane.denominator.value()
 }

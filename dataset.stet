@@ -19,10 +19,7 @@ pub fn Dataset.new(observations: [Observation], has_intercept: Bool) -> Dataset 
   require not observations.is_empty()
   require every each in observations { each.predictors.size == observations[0].predictors.size }
 
-  claim result.rows.size == observations.size
-  claim every at, row in result.rows {
-    row.stands_for(observations[at], has_intercept, result.denominator)
-  }
+  claim result.stands_for(observations, has_intercept)
 
   multipliers = observations.map(common_denominator)
   var denominator: Positive = whole.one()
@@ -50,11 +47,9 @@ fn Row.new(
   if has_intercept { terms.push(multiplier) }
   for predictor in observation.predictors { terms.push(scaled(predictor, multiplier)) }
 
-  Row {
-    terms,
-    outcome: scaled(observation.outcome, multiplier),
-    weight: whole.divide_exactly(denominator, multiplier),
-  }
+  weight: Positive = whole.divide_exactly(denominator, multiplier)
+  prove denominator.value() / weight.value() == multiplier.value()
+  Row { terms, outcome: scaled(observation.outcome, multiplier), weight }
 }
 
 fn common_denominator(observation: Observation) -> Positive {
@@ -69,6 +64,16 @@ fn scaled(number: Fraction, multiplier: Positive) -> Integer {
   number.numerator.mul(whole.divide_exactly(multiplier, number.denominator))
 }
 
+pub spec fn Dataset.stands_for(self, observations: [Observation], has_intercept: Bool) -> Bool {
+  @rows.size == observations.size and every at, row in @rows {
+    row.stands_for(observations[at], has_intercept, @denominator)
+  }
+}
+
+pub spec fn Row.multiplier(self, denominator: Integer) -> Int {
+  denominator.value() / max(@weight.value(), 1)
+}
+
 // The row holds the observation's numbers, all times one multiplier, which its weight undoes.
 pub spec fn Row.stands_for(
   self,
@@ -76,7 +81,7 @@ pub spec fn Row.stands_for(
   has_intercept: Bool,
   denominator: Integer,
 ) -> Bool {
-  multiplier = denominator.value() / max(@weight.value(), 1)
+  multiplier = @multiplier(denominator)
   multiplier * @weight.value() == denominator.value()
     and @terms.size == observation.predictors.size + Int(has_intercept)
     and is_multiple(@outcome, observation.outcome, multiplier)

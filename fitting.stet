@@ -1,7 +1,7 @@
 // One percentile's fit: found by pivoting, checked, and put back into the caller's numbers.
 import ./basis { Basis }
 import ./certificate
-import ./dataset { Dataset }
+import ./dataset { Dataset, Row }
 import ./fraction { Fraction }
 import ./plane { Plane }
 import ./ratio { Ratio }
@@ -108,6 +108,15 @@ pub spec fn Fit.height(self, predictors: [Fraction]) -> Ratio {
 
 // The coefficients that the caller sees are those of a plane that keeps all of the promises.
 internal spec fn Fit.is_sound(self, dataset: Dataset, has_intercept: Bool) -> Bool {
+  @shows_plane(dataset, has_intercept)
+    and @loss.value().same_as(@scaled_loss(dataset.rows, dataset))
+    and certificate.has_least_loss(@plane, dataset, @percentile)
+    and certificate.rests_on(@plane, @support, dataset)
+    and certificate.is_only_plane_on(@plane, @support, dataset)
+    and if has_intercept { certificate.keeps_shares(@plane, dataset.rows, @percentile) }
+}
+
+internal spec fn Fit.shows_plane(self, dataset: Dataset, has_intercept: Bool) -> Bool {
   @plane.numerators.size == dataset.width
     and @slopes.size + Int(has_intercept) == dataset.width
     and (if has_intercept {
@@ -116,10 +125,15 @@ internal spec fn Fit.is_sound(self, dataset: Dataset, has_intercept: Bool) -> Bo
       @intercept.numerator.value() == 0
     })
     and (every at, slope in @slopes { is_coefficient(slope, @plane, at + Int(has_intercept)) })
-    and certificate.has_least_loss(@plane, dataset, @percentile)
-    and certificate.rests_on(@plane, @support, dataset)
-    and certificate.is_only_plane_on(@plane, @support, dataset)
-    and if has_intercept { certificate.keeps_shares(@plane, dataset.rows, @percentile) }
+}
+
+// The plane's loss on some of the dataset's rows, in the caller's units.
+internal spec fn Fit.scaled_loss(self, rows: [Row], dataset: Dataset) -> Ratio {
+  Ratio {
+    top: @plane.exact_loss(rows, @percentile),
+    bottom: @plane.denominator.value() * dataset.denominator.value()
+      * @percentile.denominator.value(),
+  }
 }
 
 spec fn is_coefficient(coefficient: Fraction, plane: Plane, column: Int) -> Bool {

@@ -7,6 +7,7 @@ import ./crossings
 import ./dataset { Dataset }
 import ./fitting
 import ./fraction
+import ./promises
 import ./ratio
 import ./shift
 import ./whole
@@ -72,6 +73,15 @@ pub fn fit(
 
   claim if succeeds { crossings.are_in_order(result.crossings) }
 
+  // These don't mention the dataset or the planes, so they can't share a mistake in the scaling.
+  claim if succeeds {
+    every each in result.fits { promises.are_kept(each, observations, has_intercept) }
+  }
+
+  claim if succeeds {
+    promises.lists_crossings(result.crossings, result.fits, observations)
+  }
+
   // Input is refused just when something is wrong with it, and the problem names what that is.
   claim if succeeds {
     is_well_formed(observations, percentiles, has_intercept)
@@ -104,7 +114,13 @@ pub fn fit(
     fits.push(fitting.find(edit basis, dataset, percentile, has_intercept))
   }
 
-  Report { crossings: crossings.find(fits, dataset.rows), fits }
+  found = crossings.find(fits, dataset.rows)
+  proof promises.crossings_are_the_callers(found, fits, observations, dataset, has_intercept)
+  prove every each in fits { promises.are_kept(each, observations, has_intercept) } by {
+    promises.sound_fit_keeps_them(each, observations, dataset, has_intercept)
+  }
+
+  Report { crossings: found, fits }
 }
 
 fn check_input(observations: [Observation], percentiles: [Fraction], has_intercept: Bool)

@@ -32,3 +32,29 @@ pub proof fn spelling_is_ignored(a: Ratio, other_a: Ratio, b: Ratio, other_b: Ra
   claim a.minus(b).same_as(other_a.minus(other_b))
   claim a.times(b).same_as(other_a.times(other_b))
 }
+
+// Where both numbers can be written over one bottom, so can their sum and their difference.
+pub proof fn tops_add(a: Ratio, other_a: Ratio, b: Ratio, other_b: Ratio) {
+  require a.same_as(other_a), b.same_as(other_b), other_a.bottom == other_b.bottom
+
+  claim a.plus(b).same_as(Ratio { top: other_a.top + other_b.top, bottom: other_a.bottom })
+  claim a.minus(b).same_as(Ratio { top: other_a.top - other_b.top, bottom: other_a.bottom })
+}
+
+// Dividing two numbers by the same factor leaves them in the same order.
+pub proof fn order_ignores_a_factor(a: Ratio, b: Ratio, factor: Int) {
+  require factor > 0
+
+  claim (Ratio { top: a.top, bottom: a.bottom * factor }.minus(Ratio {
+    top: b.top,
+    bottom: b.bottom * factor,
+  }).top > 0) == (a.minus(b).top > 0)
+
+  prove a.top * (b.bottom * factor) - b.top * (a.bottom * factor) == a.minus(b).top * factor
+}
+
+pub proof fn signs_agree(a: Ratio, b: Ratio) {
+  require a.same_as(b)
+
+  claim (a.top > 0) == (b.top > 0) and (a.top < 0) == (b.top < 0)
+}

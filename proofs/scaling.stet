@@ -1,0 +1,248 @@
+// Why a fit's heights, residuals and loss on the scaled rows are those on the observations.
+part of promises
+
+spec fn scales(
+  fit: Fit,
+  observation: Observation,
+  row: Row,
+  dataset: Dataset,
+  has_intercept: Bool,
+) -> Bool {
+  row.terms.size == dataset.width
+    and row.stands_for(observation, has_intercept, dataset.denominator)
+    and fit.shows_plane(dataset, has_intercept)
+}
+
+// A number in the units of this row and this fit's plane.
+spec fn unscaled(n: Int, fit: Fit, row: Row, dataset: Dataset) -> Ratio {
+  Ratio {
+    top: n,
+    bottom: max(fit.plane.denominator.value() * row.multiplier(dataset.denominator), 1),
+  }
+}
+
+spec fn first_terms(fit: Fit, row: Row, count: Int) -> Int {
+  range_list(0, count)
+    .sum(at => whole.value_at(row.terms, at) * whole.value_at(fit.plane.numerators, at))
+}
+
+proof fn height_is_scaled(
+  fit: Fit,
+  observation: Observation,
+  row: Row,
+  dataset: Dataset,
+  has_intercept: Bool,
+  count: Int,
+) {
+  require scales(fit, observation, row, dataset, has_intercept)
+  require 0 <= count <= observation.predictors.size
+  decreases count
+
+  claim fit.height(observation.predictors[..count])
+    .same_as(unscaled(first_terms(fit, row, count + Int(has_intercept)), fit, row, dataset))
+
+  multiplier = row.multiplier(dataset.denominator)
+  prove multiplier > 0
+  prove fit.plane.denominator.value() * multiplier > 0
+  if count > 0 {
+    last = count - 1
+    column = last + Int(has_intercept)
+    height_is_scaled(fit, observation, row, dataset, has_intercept, last)
+    (slope, predictor) = (fit.slopes[last].value(), observation.predictors[last].value())
+    coefficient = Ratio {
+      top: fit.plane.numerators[column].value(),
+      bottom: fit.plane.denominator.value(),
+    }
+
+    term = Ratio { top: row.terms[column].value(), bottom: multiplier }
+    ratio.spelling_is_ignored(slope, coefficient, predictor, term)
+    before = fit.height(observation.predictors[..last])
+    scaled = unscaled(first_terms(fit, row, column), fit, row, dataset)
+    prove fit.height(observation.predictors[..count]) == before.plus(slope.times(predictor))
+    prove first_terms(fit, row, column + 1) == scaled.top + coefficient.times(term).top
+    ratio.tops_add(before, scaled, slope.times(predictor), coefficient.times(term))
+  }
+}
+
+proof fn residual_is_scaled(
+  fit: Fit,
+  observation: Observation,
+  row: Row,
+  dataset: Dataset,
+  has_intercept: Bool,
+) {
+  require scales(fit, observation, row, dataset, has_intercept)
+
+  claim residual(fit, observation)
+    .same_as(unscaled(fit.plane.exact_residual(row), fit, row, dataset))
+
+  height_is_scaled(fit, observation, row, dataset, has_intercept, observation.predictors.size)
+  prove fit.plane.denominator.value() * row.multiplier(dataset.denominator) > 0
+  outcome = unscaled(row.outcome.value() * fit.plane.denominator.value(), fit, row, dataset)
+  height = unscaled(whole.dot_value(row.terms, fit.plane.numerators), fit, row, dataset)
+  ratio.tops_add(observation.outcome.value(), outcome, fit.height(observation.predictors), height)
+}
+
+proof fn order_is_scaled(
+  a: Fit,
+  b: Fit,
+  observation: Observation,
+  row: Row,
+  dataset: Dataset,
+  has_intercept: Bool,
+) {
+  require scales(a, observation, row, dataset, has_intercept),
+    scales(b, observation, row, dataset, has_intercept)
+
+  claim crossings.predicts_more(a, b, row) == is_above(a, b, observation)
+
+  height_is_scaled(a, observation, row, dataset, has_intercept, observation.predictors.size)
+  height_is_scaled(b, observation, row, dataset, has_intercept, observation.predictors.size)
+  prove row.multiplier(dataset.denominator) > 0
+  scaled_a = unscaled(whole.dot_value(row.terms, a.plane.numerators), a, row, dataset)
+  scaled_b = unscaled(whole.dot_value(row.terms, b.plane.numerators), b, row, dataset)
+  ratio.spelling_is_ignored(
+    a.height(observation.predictors),
+    scaled_a,
+    b.height(observation.predictors),
+    scaled_b,
+  )
+  ratio.signs_agree(
+    a.height(observation.predictors).minus(b.height(observation.predictors)),
+    scaled_a.minus(scaled_b),
+  )
+  prove scaled_a.bottom == a.plane.denominator.value() * row.multiplier(dataset.denominator)
+  prove scaled_b.bottom == b.plane.denominator.value() * row.multiplier(dataset.denominator)
+  ratio.order_ignores_a_factor(
+    Ratio { top: scaled_a.top, bottom: a.plane.denominator.value() },
+    Ratio { top: scaled_b.top, bottom: b.plane.denominator.value() },
+    row.multiplier(dataset.denominator),
+  )
+  prove (scaled_a.minus(scaled_b).top > 0) == crossings.predicts_more(a, b, row)
+}
+
+proof fn error_is_scaled(
+  fit: Fit,
+  observation: Observation,
+  row: Row,
+  dataset: Dataset,
+  has_intercept: Bool,
+) {
+  require scales(fit, observation, row, dataset, has_intercept)
+
+  claim error(fit, observation).same_as(fit.scaled_loss([row], dataset))
+
+  residual_is_scaled(fit, observation, row, dataset, has_intercept)
+  prove fit.plane.denominator.value() * row.multiplier(dataset.denominator) > 0
+  miss = residual(fit, observation)
+  scaled = unscaled(fit.plane.exact_residual(row), fit, row, dataset)
+  prove (miss.top >= 0) == (scaled.top >= 0)
+  share = fit.percentile.value()
+  rate = if miss.top >= 0 { share } else { share.minus(Ratio.of(1)) }
+  ratio.spelling_is_ignored(miss, scaled, rate, rate)
+  prove fit.plane.exact_loss([row], fit.percentile) == fit.plane.exact_row_loss(row, fit.percentile)
+  prove plane.lopsided_error(scaled.top, fit.percentile) == scaled.top * rate.top
+  prove fit.plane.exact_loss([row], fit.percentile) == row.weight.value() * (scaled.top * rate.top)
+  prove scaled.times(rate).same_as(fit.scaled_loss([row], dataset))
+  ratio.sameness_carries(miss.times(rate), scaled.times(rate), fit.scaled_loss([row], dataset))
+}
+
+proof fn loss_is_scaled(
+  fit: Fit,
+  observations: [Observation],
+  dataset: Dataset,
+  has_intercept: Bool,
+  count: Int,
+) {
+  require dataset.stands_for(observations, has_intercept), fit.shows_plane(dataset, has_intercept)
+  require 0 <= count <= observations.size
+  decreases count
+
+  claim total_error(fit, observations[..count])
+    .same_as(fit.scaled_loss(dataset.rows[..count], dataset))
+
+  if count > 0 {
+    last = count - 1
+    row = dataset.rows[last]
+    loss_is_scaled(fit, observations, dataset, has_intercept, last)
+    error_is_scaled(fit, observations[last], row, dataset, has_intercept)
+    before = total_error(fit, observations[..last])
+    prove total_error(fit, observations[..count]) == before.plus(error(fit, observations[last]))
+    prove fit.plane.exact_loss(dataset.rows[..count], fit.percentile)
+      == fit.plane.exact_loss(dataset.rows[..last], fit.percentile)
+        + fit.plane.exact_loss([row], fit.percentile)
+    ratio.tops_add(
+      before,
+      fit.scaled_loss(dataset.rows[..last], dataset),
+      error(fit, observations[last]),
+      fit.scaled_loss([row], dataset),
+    )
+  }
+}
+
+proof fn sides_are_counted_alike(fit: Fit, observations: [Observation], rows: [Row], count: Int) {
+  require 0 <= count <= rows.size, rows.size == observations.size
+  require every at, row in rows {
+    (residual(fit, observations[at]).top < 0) == (fit.plane.exact_residual(row) < 0)
+      and (residual(fit, observations[at]).top > 0) == (fit.plane.exact_residual(row) > 0)
+  }
+
+  decreases count
+
+  claim observations[..count].count(each => residual(fit, each).top < 0)
+    == rows[..count].count(row => fit.plane.exact_residual(row) < 0)
+  claim observations[..count].count(each => residual(fit, each).top > 0)
+    == rows[..count].count(row => fit.plane.exact_residual(row) > 0)
+
+  if count > 0 { sides_are_counted_alike(fit, observations, rows, count - 1) }
+}
+
+internal proof fn sound_fit_keeps_them(
+  fit: Fit,
+  observations: [Observation],
+  dataset: Dataset,
+  has_intercept: Bool,
+) {
+  require dataset.stands_for(observations, has_intercept), fit.is_sound(dataset, has_intercept)
+
+  claim are_kept(fit, observations, has_intercept)
+
+  prove every at, row in dataset.rows {
+    (residual(fit, observations[at]).top < 0) == (fit.plane.exact_residual(row) < 0)
+      and (residual(fit, observations[at]).top > 0) == (fit.plane.exact_residual(row) > 0)
+  } by {
+    residual_is_scaled(fit, observations[at], row, dataset, has_intercept)
+  }
+
+  sides_are_counted_alike(fit, observations, dataset.rows, observations.size)
+  loss_is_scaled(fit, observations, dataset, has_intercept, observations.size)
+  ratio.sameness_carries(
+    fit.loss.value(),
+    fit.scaled_loss(dataset.rows, dataset),
+    total_error(fit, observations),
+  )
+}
+
+internal proof fn crossings_are_the_callers(
+  listed: [Crossing],
+  fits: [Fit],
+  observations: [Observation],
+  dataset: Dataset,
+  has_intercept: Bool,
+) {
+  require dataset.stands_for(observations, has_intercept)
+  require every fit in fits { fit.is_sound(dataset, has_intercept) }
+  require crossings.are_all_crossings(listed, fits, dataset.rows)
+
+  claim lists_crossings(listed, fits, observations)
+
+  prove every at, observation in observations {
+    every a in fits {
+      every b in fits {
+        crossings.predicts_more(a, b, dataset.rows[at]) == is_above(a, b, observation)
+      }
+    }
+  } by {
+    order_is_scaled(a, b, observation, dataset.rows[at], dataset, has_intercept)
+  }
+}
