@@ -148,5 +148,16 @@ proof fn floor_of_first_rows(
     prove prediction_at(rows, last, rival) == whole.dot_value(rows[last].terms, rival.numerators)
     prove rival.exact_loss(rows[..count], percentile)
       == rival.exact_loss(rows[..last], percentile) + rival.exact_row_loss(rows[last], percentile)
+
+    // Without these, the search only just finds how each sum grows by the last row.
+    pulled_outcome = pulls[last].value() * rows[last].outcome.value()
+    prove range_list(0, count).sum(at => whole.value_at(pulls, at) * outcome_at(rows, at))
+      == range_list(0, last).sum(at => whole.value_at(pulls, at) * outcome_at(rows, at))
+        + pulled_outcome
+    prove range_list(0, count).sum(at => pulled_prediction(rival, pulls, rows, at))
+      == range_list(0, last).sum(at => pulled_prediction(rival, pulls, rows, at))
+        + pulled_prediction(rival, pulls, rows, last)
+    prove pulls[last].value() * rival.exact_residual(rows[last])
+      == pulled_outcome * rival.denominator.value() - pulled_prediction(rival, pulls, rows, last)
   }
 }
