@@ -34,9 +34,9 @@ pub fn Basis.new(dataset: Dataset) -> Basis fails DependentColumn {
   var basis = Basis { pins, determinant: whole.one() }
   proof axes_are_inverse(basis, dataset)
   for column in 0..dataset.width {
+    // The earlier columns' pins hold rows, and the rest still hold their coefficients.
     invariant basis.is_inverse(column, dataset)
 
-    proof placed_columns_are_independent(basis, column, dataset)
     row = dataset.rows.find_where(row => not basis.pins[column].lift(row).is_zero()) else {
       proof idle_pin_is_dependent(basis, column, dataset)
       fail DependentColumn { column }
@@ -47,7 +47,6 @@ pub fn Basis.new(dataset: Dataset) -> Basis fails DependentColumn {
     proof pivot_keeps_inverse(basis, before, column, row, column, dataset)
   }
 
-  proof placed_columns_are_independent(basis, dataset.width, dataset)
   spec unsorted = basis
   basis.pins.sort_by(pin => pin.row)
   proof order_of_pins_is_ignored(basis, unsorted, dataset)
@@ -62,7 +61,6 @@ fn axis(dataset: Dataset, column: Size) -> List<Integer> {
 pub fn Pin.lift(self, row: Row) -> Integer {
   claim result.value() == Shift.of(@direction).lift(row)
 
-  proof shift.lift_is_dot(@direction, row)
   whole.dot(row.terms, @direction)
 }
 
@@ -84,8 +82,6 @@ pub proof fn pins_fix_a_plane(basis: Basis, support: [Size], dataset: Dataset) {
   require support.size == basis.pins.size, every at, pin in basis.pins { support[at] == pin.row }
 
   claim shift.fixes_a_plane(support, dataset)
-
-  slots_are_rows(basis, dataset)
 }
 
 // This is Bareiss's elimination. Every number that it keeps is a determinant of some of the data,

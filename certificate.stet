@@ -118,12 +118,8 @@ pub proof fn support_leaves_one_plane(plane: Plane, support: [Size], dataset: Da
     difference = Shift.mix(a, ours, b, theirs, dataset.width)
     prove every row in support { difference.lift(dataset.rows[row]) == 0 } by {
       shift.lift_is_dot(plane.numerators, dataset.rows[row])
-      shift.lift_is_dot(rival.numerators, dataset.rows[row])
       shift.lift_is_linear(dataset.rows[row], a, ours, b, theirs, 1, difference)
     }
-
-    prove difference.is_zero_in(0, dataset.width)
-    prove every at in 0..dataset.width { difference.amount(at) == 0 }
   }
 }
 

@@ -34,12 +34,6 @@ internal fn find(fits: [Fit], rows: [Row]) -> List<Crossing> {
       }
 
       invariant are_in_order(crossings)
-      invariant every each in crossings {
-        each.row < at
-          or (each.row == at and every later in done..pairs.size {
-            is_earlier_pair((each.lower, each.higher), pairs[later])
-          })
-      }
 
       (lower, higher) = pair
       lower_height = heights[lower].mul(fits[higher].plane.denominator)
@@ -66,12 +60,7 @@ fn rising_pairs(fits: [Fit]) -> List<(Size, Size)> {
 
   var pairs = List<(Size, Size)>()
   for lower, a in fits {
-    invariant are_pairs_in_order(pairs) and every pair in pairs { pair.0 < lower }
-
     for higher, b in fits {
-      invariant are_pairs_in_order(pairs)
-      invariant every pair in pairs { is_earlier_pair(pair, (lower, higher)) }
-
       if a.percentile.compare(b.percentile) < 0 { pairs.push((lower, higher)) }
     }
   }

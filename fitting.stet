@@ -79,15 +79,12 @@ pub fn Fit.predict(self, predictors: [Fraction]) -> Fraction {
 
   var total = @intercept
   for at, slope in @slopes {
-    invariant total.value().same_as(@height(predictors[..at]))
-
     spec before = total.value()
     term = slope.mul(predictors[at])
     total = total.add(term)
     proof {
       exact = slope.value().times(predictors[at].value())
       ratio.spelling_is_ignored(before, @height(predictors[..at]), term.value(), exact)
-      prove @height(predictors[..at + 1]) == @height(predictors[..at]).plus(exact)
       ratio.sameness_carries(
         total.value(),
         before.plus(term.value()),

@@ -74,9 +74,6 @@ internal fn in_lowest_terms(numerator: Integer, denominator: Integer) -> Fractio
   top = whole.divide_exactly(numerator, factor)
   bottom: Positive = whole.divide_exactly(denominator, factor)
   proof if whole.is_gcd_right() {
-    prove common == whole.euclid(numerator.magnitude.value(), denominator.magnitude.value())
-    prove top.magnitude.value() * common == numerator.magnitude.value()
-    prove bottom.value() * common == denominator.magnitude.value()
     quotients_share_no_factor(top.magnitude.value(), bottom.value(), common)
   }
 

@@ -49,8 +49,6 @@ pub proof fn order_ignores_a_factor(a: Ratio, b: Ratio, factor: Int) {
     top: b.top,
     bottom: b.bottom * factor,
   }).top > 0) == (a.minus(b).top > 0)
-
-  prove a.top * (b.bottom * factor) - b.top * (a.bottom * factor) == a.minus(b).top * factor
 }
 
 pub proof fn signs_agree(a: Ratio, b: Ratio) {

@@ -112,9 +112,6 @@ proof fn first_terms_are_linear(
   if count > 0 {
     last = count - 1
     first_terms_are_linear(terms, a, first, b, second, c, total, last)
-    term = whole.value_at(terms, last)
     prove a * first.amount(last) + b * second.amount(last) == c * total.amount(last)
-    prove a * (term * first.amount(last)) + b * (term * second.amount(last))
-      == c * (term * total.amount(last))
   }
 }

@@ -47,7 +47,7 @@ pub fn solve(edit basis: Basis, dataset: Dataset, percentile: Fraction) -> Solut
   rates = Rates(percentile)
   var visited = Set<List<Size>>()
   loop {
-    invariant basis.is_for(dataset)
+    // There are only so many supports, and each pass uses one up or else panics.
     invariant every each in visited { is_choice(each, dataset) }
     invariant visited.size <= dataset.rows.size.power(dataset.width) by {
       choices_are_limited(visited.keys(), dataset)

@@ -26,9 +26,6 @@ proof fn spellings_differ(a: [Size], b: [Size], base: Int) {
 
   if a.size > 0 {
     last = a.size - 1
-    prove spelled(a[..last], base) == spelled(b[..last], base) by {
-      cases spelled(a[..last], base) < spelled(b[..last], base)
-    }
 
     spellings_differ(a[..last], b[..last], base)
   }

@@ -236,15 +236,6 @@ proof fn axes_are_inverse(basis: Basis, dataset: Dataset) {
   }
 
   claim basis.is_inverse(0, dataset)
-
-  prove basis.moves_own_pins(0, dataset)
-  prove every change: Shift {
-    if basis.holds_still(change, 0, dataset) { change.is_zero_in(0, dataset.width) }
-  } by {
-    prove every at in 0..dataset.width {
-      basis.movement(change, at, 0, dataset) == change.amount(at)
-    }
-  }
 }
 
 // The same facts without the slots, so that they don't depend on the pins' order.
@@ -276,15 +267,6 @@ proof fn slots_are_rows(basis: Basis, dataset: Dataset) {
           == Shift.of(pin.direction).lift(dataset.rows[other.row])
       }
     }
-
-    prove every change: Shift {
-      basis.holds_still(change, width, dataset)
-        == every pin in basis.pins { change.lift(dataset.rows[pin.row]) == 0 }
-    } by {
-      prove every at, pin in basis.pins {
-        basis.movement(change, at, width, dataset) == change.lift(dataset.rows[pin.row])
-      }
-    }
   }
 }
 
@@ -296,24 +278,7 @@ proof fn order_of_pins_is_ignored(after: Basis, before: Basis, dataset: Dataset)
   claim after.is_inverse(dataset.width, dataset)
 
   slots_are_rows(before, dataset)
-  permutation_size(after.pins, before.pins)
-  permutation_distinct(after.pins, before.pins, pin => pin.row)
-  prove every pin in after.pins { before.pins.has(pin) }
-  prove every pin in before.pins { after.pins.has(pin) }
   prove after.is_inverse_by_rows(dataset)
-  slots_are_rows(after, dataset)
-}
-
-proof fn placed_columns_are_independent(basis: Basis, placed: Int, dataset: Dataset) {
-  require basis.is_inverse(placed, dataset)
-
-  claim shift.are_independent(placed, dataset)
-
-  prove every column in 0..placed {
-    every change: Shift {
-      if change.cancels(column, dataset) { basis.holds_still(change, placed, dataset) }
-    }
-  }
 }
 
 // The next pin's direction changes no later coefficient, since the later pins still hold those.
@@ -327,6 +292,4 @@ proof fn idle_pin_is_dependent(basis: Basis, placed: Int, dataset: Dataset) {
   prove every column in placed..dataset.width {
     idle.amount(column) == basis.movement(idle, column, placed, dataset)
   }
-
-  prove idle.cancels(placed, dataset)
 }

@@ -7,12 +7,7 @@ proof fn gcd_scales(a: Int, b: Int, factor: Int) {
 
   claim whole.euclid(a * factor, b * factor) == whole.euclid(a, b) * factor
 
-  if b > 0 {
-    prove a * factor == (a / b) * (b * factor) + (a % b) * factor
-    prove 0 <= (a % b) * factor < b * factor
-    prove (a * factor) % (b * factor) == (a % b) * factor
-    gcd_scales(b, a % b, factor)
-  }
+  if b > 0 { gcd_scales(b, a % b, factor) }
 }
 
 // `top` and `bottom` are what's left of two numbers that were divided by their gcd.
@@ -29,9 +24,6 @@ proof fn equal_values_have_one_denominator(a: Fraction, b: Fraction) {
   require a.numerator.value() * b.denominator.value() == b.numerator.value() * a.denominator.value()
 
   claim a.denominator.value() == b.denominator.value()
-
-  prove a.numerator.magnitude.value() * b.denominator.value()
-    == b.numerator.magnitude.value() * a.denominator.value()
 
   gcd_scales(a.numerator.magnitude.value(), a.denominator.value(), b.denominator.value())
   gcd_scales(b.numerator.magnitude.value(), b.denominator.value(), a.denominator.value())

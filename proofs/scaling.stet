@@ -58,7 +58,6 @@ proof fn height_is_scaled(
     ratio.spelling_is_ignored(slope, coefficient, predictor, term)
     before = fit.height(observation.predictors[..last])
     scaled = unscaled(first_terms(fit, row, column), fit, row, dataset)
-    prove fit.height(observation.predictors[..count]) == before.plus(slope.times(predictor))
     prove first_terms(fit, row, column + 1) == scaled.top + coefficient.times(term).top
     ratio.tops_add(before, scaled, slope.times(predictor), coefficient.times(term))
   }
@@ -139,8 +138,6 @@ proof fn error_is_scaled(
   prove (miss.top >= 0) == (scaled.top >= 0)
   share = fit.percentile.value()
   rate = if miss.top >= 0 { share } else { share.minus(Ratio.of(1)) }
-  ratio.spelling_is_ignored(miss, scaled, rate, rate)
-  prove fit.plane.exact_loss([row], fit.percentile) == fit.plane.exact_row_loss(row, fit.percentile)
   prove plane.lopsided_error(scaled.top, fit.percentile) == scaled.top * rate.top
   prove fit.plane.exact_loss([row], fit.percentile) == row.weight.value() * (scaled.top * rate.top)
   prove scaled.times(rate).same_as(fit.scaled_loss([row], dataset))
@@ -167,7 +164,6 @@ proof fn loss_is_scaled(
     loss_is_scaled(fit, observations, dataset, has_intercept, last)
     error_is_scaled(fit, observations[last], row, dataset, has_intercept)
     before = total_error(fit, observations[..last])
-    prove total_error(fit, observations[..count]) == before.plus(error(fit, observations[last]))
     prove fit.plane.exact_loss(dataset.rows[..count], fit.percentile)
       == fit.plane.exact_loss(dataset.rows[..last], fit.percentile)
         + fit.plane.exact_loss([row], fit.percentile)
