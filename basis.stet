@@ -64,8 +64,9 @@ pub fn Pin.lift(self, row: Row) -> Integer {
   whole.dot(row.terms, @direction)
 }
 
-// Moves the pin at `slot` to the row `entering`, where its lift mustn't be 0.
-pub fn Basis.swap(edit self, dataset: Dataset, slot: Size, entering: Size) {
+// Moves the pin at `slot` to the row `entering`, where its lift mustn't be 0. If this or `solve`
+// were `pub`, its `proved require` would have each importer prove the whole package again.
+internal fn Basis.swap(edit self, dataset: Dataset, slot: Size, entering: Size) {
   proved require @is_for(dataset)
 
   claim @is_for(dataset)

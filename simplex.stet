@@ -38,7 +38,7 @@ data Meeting { row: Size, side: Side, gap: Integer, speed: Integer }
 
 // Pivots from any basis to the best one. If several planes have the least loss, that's the one with
 // the lowest first coefficient, then the lowest second, and so on.
-pub fn solve(edit basis: Basis, dataset: Dataset, percentile: Fraction) -> Solution {
+internal fn solve(edit basis: Basis, dataset: Dataset, percentile: Fraction) -> Solution {
   proved require basis.is_for(dataset)
 
   claim terminates
