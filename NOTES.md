@@ -19,6 +19,7 @@
 ## Other rules
 - Where more observations lie on a plane than it has coefficients, the order of the rows decides which are named as its support.
 - A percentile that's given twice gets the same fit twice, and each copy has its own crossings.
+- If several things are wrong with the input, the problem is the first bad percentile, or else no observations, the first uneven row, too few observations or a dependent predictor, in that order.
 - With no percentiles, the observations are still checked, and the report is empty.
 - With no predictors, a fit is the nearest-rank percentile of the outcomes. With no intercept either, it predicts 0.
 - `Fraction.read` refuses exponents, spaces and thousands separators.

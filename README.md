@@ -49,24 +49,29 @@ A `Fraction` is an exact number of any size. Make one with `from_int`, `from_int
 On one core, a percentile of noisy data with two decimal places takes about 7 seconds for a million rows with one predictor, 6 for 100,000 with five, and 3 for 5,000 with twenty. Heavy ties can take four times as long. So can thousands of different denominators, which also need about 3 KB of memory for each row.
 
 ## What's proved, checked and tested
+The proofs take the claims of `big` and the standard library as given.
+
 **Checked on every call.** `fit` panics sooner than return a fit that breaks one of these rules. It's proved that no fit gets past those checks without keeping them:
 - No other plane has a smaller lopsided error.
 - With an intercept, the share of observations strictly below a fit is at most its percentile, and the share strictly above is at most the rest.
 - A fit has a different supporting observation for each coefficient, and their residuals are exactly zero.
 
-It's also proved that every call of `fit` ends, however many ties the data has. That too rests on a check: the pivoting panics sooner than return to the same supporting observations, and there are only so many choices of those.
+It's also proved that every call of `fit` ends, however many ties the data has. That too rests on a check: the pivoting panics sooner than return to the same supporting observations, and there are only so many choices of those. Each division that should leave no remainder is checked as well, and the proofs below rely on that.
 
-**Proved, for calls that return.**
+**Proved, for calls that don't panic.**
 - There's a fit for each percentile, in order.
-- Input is refused just when something is wrong with it, and the `Problem` carries a percentile, row or count that really is at fault, or the first dependent predictor.
+- Input is refused just when something is wrong with it. The `Problem` carries a percentile or a row that really is at fault, the right count, or the first dependent predictor.
+- The support pins the plane: no other plane passes through all of its observations.
 - `loss` is exactly the fit's lopsided error on your observations.
-- The support pins the plane: its observations are independent, so no other plane passes through them all.
 - Every crossing is reported once, in order of `row`, `lower` and `higher`, and everything that's reported is a crossing.
-- The checks and crossings work on your observations scaled to whole numbers. That scaling loses nothing, and the coefficients that you get are exactly those that were checked.
-- `predict` is exactly the intercept plus each predictor times its slope. A `Fraction`'s `add`, `sub`, `mul`, `div` and `compare` are exact, and so are `from_int`, `from_integer`, `from_ratio` and `percent`.
-- Every `Fraction` is in lowest terms, and so `==` is true just for equal values. This supposes that the `big` library's gcd is right, which is only tested.
+- `predict` is exactly the intercept plus each predictor times its slope.
+- A `Fraction`'s `add`, `sub`, `mul`, `div` and `compare` are exact, and so are `from_int`, `from_integer`, `from_ratio` and `percent`. `div` and `from_ratio` return none just for a divisor of 0.
+- Every `Fraction` is in lowest terms, and so `==` is true just for equal values. This supposes that `big`'s gcd is right, which is only tested.
+
+The shares, the zero residuals, `loss` and the crossings are stated of your own numbers, and of what `predict` returns. The least error, the pinning and dependent predictors are stated of your observations scaled to whole numbers. It's proved that the scaling loses nothing, and that the coefficients you get are exactly those of the plane that was checked.
 
 **Only tested.**
-- That valid input gets a fit without a panic, and the wording of each `Problem`. Fits are compared with a model that tries every plane, which also covers the choice among equally good planes.
-- That tied data ends in a fit, and not in that panic. Each pivot on ties is compared with the one on the same data with its ties really broken, and has to make progress there, and test/large.stet fits up to 50,000 tied rows.
+- That valid input gets a fit, and not a panic. Fits are compared with a model that tries every plane, which also covers the choice among equally good planes.
+- In particular, that tied data never brings back the same supporting observations. Each pivot on ties is compared with the one on the same data with its ties really broken, and has to make progress there. test/large.stet fits up to 50,000 tied rows.
+- The wording of each `Problem`, and which one you get when several things are wrong.
 - A `Fraction`'s reading, printing and rounding, and `from_decimal`.

@@ -82,6 +82,12 @@ test refusal {
   "0 1, 0 2", "0.5", false                           => "predictor 0 adds nothing to the terms before it, so its slope can't be found"
 }
 
+test "of several problems, the first is reported" {
+  expect problem_with([], numbers("0.5 2 3")) == :percentile_out_of_range(number("2"))
+  expect problem_with(observed("1 2 3 4, 5, 6"), numbers("0.5")) == :uneven_row(1)
+  expect problem_with(observed("0 0 1, 0 0 2"), numbers("0.5")) == :too_few_observations(3)
+}
+
 test "the observations are checked even with no percentiles" {
   expect fit([], []) fails :no_observations
   expect fit(observed("5 1, 5 2"), []) fails :dependent_predictor(0)
