@@ -2,7 +2,7 @@
 import quantile { Fraction, Observation }
 import random
 import tasks
-import ../helpers { number }
+import ../helpers { number, observation_of }
 
 fn fits_within(bytes: Int, observations: [Observation], percentile: Fraction) -> Bool {
   tasks.isolated(limits: tasks.Limits { memory: bytes }, () => {
@@ -22,4 +22,27 @@ test "trip speeds are fitted in 3 KB a row" {
   })
 
   expect fits_within(3000 * trips.size, trips, Fraction.percent(90))
+}
+
+fn random_number(edit rng: random.Rng, is_ratio: Bool, digits: Size) -> Text {
+  numerator = rng.below(1000)
+  if not is_ratio { return "{numerator}" }
+  "{numerator}/1{List.filled_by(digits, _ => "{rng.below(10)}").join("")}"
+}
+
+// A long row lengthens every residual while it's pinned, so the longest row sets the limit.
+test "wherever the denominators are, a row's memory doesn't grow with the number of rows" (
+  has_ratios: [Bool; 3],
+  seed: u64,
+) {
+  set_time_limit(120s)
+  var rng = random.new(seed)
+  spacing = 1 + rng.below(8)  // The fewer rows have ratios, the longer their denominators are.
+  rows = List.filled_by(1000, at => {
+    has_ratios.map(is_set => random_number(edit rng, is_set and at % spacing == 0, 15 * spacing))
+  })
+
+  observations = rows.map(row => observation_of(row.map(text => number(text))))
+  bytes_a_row = 2000 + 10 * rows[0].sum(text => text.size)
+  expect fits_within(bytes_a_row * rows.size, observations, Fraction.percent(1 + rng.below(99)))
 }

@@ -1,0 +1,39 @@
+// Checks that no kind of input makes the time grow by the square of its size. Each limit is a
+// multiple of a plainer fit's time, so it doesn't depend on the machine.
+import quantile { Fraction, Observation }
+import random
+import tasks
+
+fn timed(observations: [Observation], percentiles: [Fraction], limit: Duration) -> Duration {
+  start = Clock.monotonic()
+  tasks.isolated(limits: tasks.Limits { cpu: :total(limit), memory: 256 << 20 }, () => {
+    _ = quantile.fit(observations, percentiles)
+  })
+
+  Clock.monotonic() - start
+}
+
+fn measured(edit rng: random.Rng, is_ratio: Bool) -> Fraction {
+  divisor = if is_ratio { 300_000 + rng.below(3_300_000) } else { 1 }
+  Fraction.from_int(rng.below(1_000_000)).div(Fraction.from_int(divisor))
+    else panic("the divisor isn't 0")
+}
+
+fn trips(count: Size, has_ratio_predictor: Bool, has_ratio_outcome: Bool) -> List<Observation> {
+  var rng = random.new(1)
+  List.filled_by(count, _ => Observation {
+    predictors: [measured(edit rng, has_ratio_predictor)],
+    outcome: measured(edit rng, has_ratio_outcome),
+  })
+}
+
+fn try_denominators() {
+  percentiles = [Fraction.percent(50), Fraction.percent(90)]
+  plain = timed(trips(40_000, false, false), percentiles, forever)
+  for (in_predictor, in_outcome) in [(false, true), (true, false)] {
+    took = timed(trips(40_000, in_predictor, in_outcome), percentiles, plain * 40)
+    Console.print("ratios: {took}, against {plain} for whole numbers")
+  }
+}
+
+fn main() { try_denominators() }
