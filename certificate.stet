@@ -8,63 +8,86 @@ import ./whole
 
 part proofs/duality
 
+// How hard a row pulls on a plane. A weight may be very long, so most pulls leave it out.
+pub type Pull = times_weight(Integer) | outright(Integer)
+
 // Checks a plane against a solution of the dual linear program. Think of each row as pulling on the
 // plane. If no row pulls harder than its rates allow and the pulls cancel out, then they give a
 // floor under every plane's loss, and a plane whose loss is that floor can't be beaten.
-pub fn is_certified(
-  plane: Plane,
-  pulls: [Integer],
-  dataset: Dataset,
-  percentile: Fraction,
-) -> Bool {
+pub fn is_certified(plane: Plane, pulls: [Pull], dataset: Dataset, percentile: Fraction) -> Bool {
   require plane.numerators.size == dataset.width, pulls.size == dataset.rows.size
 
   claim if result { has_least_loss(plane, dataset, percentile) }
 
   rates = Rates(percentile)
-  for at, row in dataset.rows {
-    invariant every i in 0..at {
-      is_allowed(pulls[i].value(), dataset.rows[i], plane, percentile)
+  for at, pull in pulls {
+    invariant every i in 0..at { is_allowed(pulls, dataset, i, plane, percentile) }
+
+    is_within = match pull {
+      :times_weight(n) => is_within_rates(n, plane.denominator, rates)
+      :outright(n) => is_within_rates(n, dataset.weights.get(at).mul(plane.denominator), rates)
     }
 
-    unit = row.weight.mul(plane.denominator)
-    if pulls[at].compare(unit.mul(rates.below)) < 0 { return false }
-    if pulls[at].compare(unit.mul(rates.above)) > 0 { return false }
+    if not is_within { return false }
   }
 
   for column in 0..dataset.width {
-    invariant every done in 0..column { net_pull(pulls, dataset.rows, done) == 0 }
+    invariant every done in 0..column { net_pull(pulls, dataset, done) == 0 }
 
     terms = dataset.rows.map(row => row.terms[column])
     prove every at in range_list(0, pulls.size) {
       whole.value_at(terms, at) == term_at(dataset.rows, at, column)
     }
 
-    prove whole.dot_value(pulls, terms) == net_pull(pulls, dataset.rows, column)
-    if not whole.dot(pulls, terms).is_zero() { return false }
+    if not pulled_total(pulls, terms, dataset).is_zero() { return false }
   }
 
-  floor = whole.dot(pulls, dataset.rows.map(row => row.outcome))
+  outcomes = dataset.rows.map(row => row.outcome)
+  floor = pulled_total(pulls, outcomes, dataset)
   if plane.loss(dataset, percentile).compare(floor) != 0 { return false }
 
-  prove floor.value() == loss_floor(pulls, dataset.rows)
+  prove every at in range_list(0, pulls.size) {
+    whole.value_at(outcomes, at) == outcome_at(dataset.rows, at)
+  }
+
+  prove floor.value() == loss_floor(pulls, dataset)
   prove every rival: Plane {
     if rival.numerators.size == dataset.width {
       floor.value() * rival.denominator.value()
-        <= rival.exact_loss(dataset.rows, percentile) * plane.denominator.value()
+        <= rival.exact_loss(dataset, dataset.rows.size, percentile) * plane.denominator.value()
     }
   } by {
-    no_loss_is_below_the_floor(rival, plane, pulls, dataset.rows, percentile)
+    no_loss_is_below_the_floor(rival, plane, pulls, dataset, percentile)
   }
 
   true
 }
 
+fn is_within_rates(pull: Integer, unit: Integer, rates: Rates) -> Bool {
+  pull.compare(unit.mul(rates.below)) >= 0 and pull.compare(unit.mul(rates.above)) <= 0
+}
+
+// Adds up each row's value times its pull.
+fn pulled_total(pulls: [Pull], values: [Integer], dataset: Dataset) -> Integer {
+  require pulls.size == values.size
+
+  claim result.value() == range_list(0, values.size)
+    .sum(at => pull_at(pulls, dataset, at) * whole.value_at(values, at))
+
+  weighted = List.filled_by(values.size, at => {
+    if pulls[at] is :times_weight(n) { n.mul(values[at]) } else { whole.zero() }
+  })
+
+  outright = pulls.map(pull => if pull is :outright(n) { n } else { whole.zero() })
+  proof pulls_add_up(pulls, values, weighted, outright, dataset, values.size)
+  dataset.weights.total(weighted).add(whole.dot(outright, values))
+}
+
 pub spec fn has_least_loss(plane: Plane, dataset: Dataset, percentile: Fraction) -> Bool {
   every rival: Plane {
     if rival.numerators.size == dataset.width {
-      plane.exact_loss(dataset.rows, percentile) * rival.denominator.value()
-        <= rival.exact_loss(dataset.rows, percentile) * plane.denominator.value()
+      plane.exact_loss(dataset, dataset.rows.size, percentile) * rival.denominator.value()
+        <= rival.exact_loss(dataset, dataset.rows.size, percentile) * plane.denominator.value()
     }
   }
 }

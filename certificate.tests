@@ -3,7 +3,9 @@ import ./helpers { integers, number, observed, plane_of }
 // At the median, a row may pull by up to 1 in either direction.
 fn certifies_median(level: Int, pulls: [Int]) -> Bool {
   dataset = Dataset(observed("1, 2, 9"), true)
-  is_certified(plane_of([level]), integers(pulls), dataset, number("0.5"))
+  is_outright = each(true, false)
+  given = integers(pulls).map(n => if is_outright { Pull.outright(n) } else { :times_weight(n) })
+  is_certified(plane_of([level]), given, dataset, number("0.5"))
 }
 
 test "the median is certified" { expect certifies_median(2, [-1, 0, 1]) }

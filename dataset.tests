@@ -6,8 +6,8 @@ test "each row is scaled by its own denominator" {
   dataset = Dataset(observed("0.5 1/3, 2 0.25"), true)
   expect dataset.rows.map(row => row.terms) == [integers([6, 3]), integers([4, 8])]
   expect dataset.rows.map(row => row.outcome) == integers([2, 1])
-  expect dataset.rows.map(row => row.weight) == integers([2, 3])
-  expect dataset.denominator == Integer.from_int(12)
+  expect [0, 1].map(at => dataset.weights.get(at)) == integers([2, 3])
+  expect dataset.weights.denominator == Integer.from_int(12)
 }
 
 test "no number changes its value" (cells: List<[Cell; 3]>, has_intercept: Bool) {
@@ -17,7 +17,7 @@ test "no number changes its value" (cells: List<[Cell; 3]>, has_intercept: Bool)
   expect dataset.rows.size == given.size
   for at, row in dataset.rows {
     restored = (row.terms + [row.outcome]).filter_map(
-      n => Fraction.from_ratio(n.mul(row.weight), dataset.denominator)
+      n => Fraction.from_ratio(n.mul(dataset.weights.get(at)), dataset.weights.denominator)
     )
 
     expect restored == if has_intercept { [number("1")] + given[at] } else { given[at] }

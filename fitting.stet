@@ -1,7 +1,7 @@
 // One percentile's fit: found by pivoting, checked, and put back into the caller's numbers.
 import ./basis { Basis }
 import ./certificate
-import ./dataset { Dataset, Row }
+import ./dataset { Dataset }
 import ./fraction { Fraction }
 import ./plane { Plane }
 import ./ratio { Ratio }
@@ -53,7 +53,7 @@ internal fn find(
   }
 
   coefficients = coefficients_of(plane)
-  loss_denominator = plane.denominator.mul(dataset.denominator).mul(percentile.denominator)
+  loss_denominator = plane.denominator.mul(dataset.weights.denominator).mul(percentile.denominator)
   Fit {
     percentile,
     intercept: if has_intercept { coefficients[0] } else { Fraction.from_int(0) },
@@ -106,7 +106,7 @@ pub spec fn Fit.height(self, predictors: [Fraction]) -> Ratio {
 // The coefficients that the caller sees are those of a plane that keeps all of the promises.
 internal spec fn Fit.is_sound(self, dataset: Dataset, has_intercept: Bool) -> Bool {
   @shows_plane(dataset, has_intercept)
-    and @loss.value().same_as(@scaled_loss(dataset.rows, dataset))
+    and @loss.value().same_as(@scaled_loss(dataset, dataset.rows.size))
     and certificate.has_least_loss(@plane, dataset, @percentile)
     and certificate.rests_on(@plane, @support, dataset)
     and certificate.is_only_plane_on(@plane, @support, dataset)
@@ -124,11 +124,11 @@ internal spec fn Fit.shows_plane(self, dataset: Dataset, has_intercept: Bool) ->
     and (every at, slope in @slopes { is_coefficient(slope, @plane, at + Int(has_intercept)) })
 }
 
-// The plane's loss on some of the dataset's rows, in the caller's units.
-internal spec fn Fit.scaled_loss(self, rows: [Row], dataset: Dataset) -> Ratio {
+// The plane's loss on the dataset's first `count` rows, in the caller's units.
+internal spec fn Fit.scaled_loss(self, dataset: Dataset, count: Int) -> Ratio {
   Ratio {
-    top: @plane.exact_loss(rows, @percentile),
-    bottom: @plane.denominator.value() * dataset.denominator.value()
+    top: @plane.exact_loss(dataset, count, @percentile),
+    bottom: @plane.denominator.value() * dataset.weights.denominator.value()
       * @percentile.denominator.value(),
   }
 }

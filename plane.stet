@@ -39,27 +39,34 @@ pub fn Rates.new(percentile: Fraction) -> Rates {
 pub fn Plane.loss(self, dataset: Dataset, percentile: Fraction) -> Integer {
   require dataset.width == @numerators.size
 
-  claim result.value() == @exact_loss(dataset.rows, percentile)
+  claim result.value() == @exact_loss(dataset, dataset.rows.size, percentile)
 
   rates = Rates(percentile)
-  var total = whole.zero()
-  for at, row in dataset.rows {
-    invariant total.value() == @exact_loss(dataset.rows[..at], percentile)
-
+  errors = dataset.rows.map(row => {
     residual = @residual(row)
-    rate = if residual.negative { rates.below } else { rates.above }
-    total = total.add(row.weight.mul(rate.mul(residual)))
+    residual.mul(if residual.negative { rates.below } else { rates.above })
+  })
+
+  prove every at in range_list(0, errors.size) {
+    whole.value_at(errors, at) == lopsided_error(@exact_residual(dataset.rows[at]), percentile)
   }
 
-  total
+  proof sum_same(
+    range_list(0, errors.size),
+    at => dataset.weights.exact(at) * whole.value_at(errors, at),
+    at => @exact_row_loss(dataset, at, percentile),
+  )
+  dataset.weights.total(errors)
 }
 
-pub spec fn Plane.exact_loss(self, rows: [Row], percentile: Fraction) -> Int {
-  rows.sum(row => @exact_row_loss(row, percentile))
+// The loss on the first `count` rows.
+pub spec fn Plane.exact_loss(self, dataset: Dataset, count: Int, percentile: Fraction) -> Int {
+  range_list(0, count).sum(at => @exact_row_loss(dataset, at, percentile))
 }
 
-pub spec fn Plane.exact_row_loss(self, row: Row, percentile: Fraction) -> Int {
-  row.weight.value() * lopsided_error(@exact_residual(row), percentile)
+pub spec fn Plane.exact_row_loss(self, dataset: Dataset, at: Int, percentile: Fraction) -> Int {
+  if not (0 <= at < dataset.rows.size) { return 0 }
+  dataset.weights.exact(at) * lopsided_error(@exact_residual(dataset.rows[at]), percentile)
 }
 
 // A distance above the plane counts by the percentile, and a distance below it by the rest.

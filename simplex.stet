@@ -8,16 +8,17 @@
 // the plane, to a lower loss or to lower coefficients at the same loss, and no basis comes back.
 import big { Integer }
 import ./basis { Basis, pins_fix_a_plane }
+import ./certificate { Pull }
 import ./dataset { Dataset }
 import ./fraction { Fraction }
 import ./plane { Plane, Rates }
 import ./shift
-import ./whole
+import ./whole { Positive }
 
 part proofs/counting
 
 // The pulls are the evidence that `certificate.is_certified` asks for.
-pub data Solution { plane: Plane, support: List<Size>, pulls: List<Integer> }
+pub data Solution { plane: Plane, support: List<Size>, pulls: List<Pull> }
 
 table Side | sign: Int {
   above    | 1
@@ -62,7 +63,7 @@ internal fn solve(edit basis: Basis, dataset: Dataset, percentile: Fraction) -> 
     plane = basis.plane(dataset)
     position = Position(basis, plane, dataset, rates)
     tilt = best_tilt(basis, position, dataset, rates)
-      else return Solution { plane, support, pulls: pulls(basis, position, dataset, rates) }
+      else return Solution { plane, support, pulls: pulls(basis, position, rates) }
 
     entering = stopping_row(tilt, basis, position, dataset, rates)
     basis.swap(dataset, tilt.slot, entering)
@@ -72,11 +73,10 @@ internal fn solve(edit basis: Basis, dataset: Dataset, percentile: Fraction) -> 
 fn Position.new(basis: Basis, plane: Plane, dataset: Dataset, rates: Rates) -> Position {
   residuals = dataset.rows.map(row => plane.residual(row))
   sides = List.filled_by(residuals.size, row => side_of(row, residuals[row], basis, dataset))
-  var net_pull = List.filled(dataset.width, whole.zero())
-  for at, row in dataset.rows {
-    pull = row.weight.mul(rate_on(sides[at], rates))
-    for column, edit total in net_pull { total = total.add(pull.mul(row.terms[column])) }
-  }
+  net_pull = dataset.weights.totals(dataset.width, (sums, at, factor) => {
+    pull = factor.mul(rate_on(sides[at], rates))
+    for column, edit sum in sums { sum = sum.add(pull.mul(dataset.rows[at].terms[column])) }
+  })
 
   Position { residuals, sides, net_pull }
 }
@@ -112,7 +112,7 @@ fn best_tilt(basis: Basis, position: Position, dataset: Dataset, rates: Rates) -
   var best: Tilt? = none
   for slot, pin in basis.pins {
     others = whole.dot(position.net_pull, pin.direction)
-    own = dataset.rows[pin.row].weight.mul(basis.determinant)
+    own = dataset.weights.get(pin.row).mul(basis.determinant)
     raise = Tilt { slot, direction: pin.direction, slope: others.add(own.mul(rates.below)).neg() }
     lower = Tilt {
       slot,
@@ -156,14 +156,29 @@ fn stopping_row(
 
   // Most steps stop after a few rows, so a heap saves sorting the rest.
   var ahead = Heap.of(meetings, (a, b) => is_sooner(a, b, basis, dataset))
-  var slope = tilt.slope
+  var rises = List.filled(dataset.rows.size, whole.zero())
   jump = rates.above.sub(rates.below)
+
+  // The exact slope takes a pass over the rows, so an estimate decides unless it's too near 0. With
+  // this many bits, any row's rise is more than the margin, so that happens at most once.
+  bits = 64 + (dataset.rows.map(row => row.multiplier.magnitude.bit_length()).max() else 0)
+  margin = Integer.from_int(dataset.rows.size + 1)  // Each rounding adds less than 1.
+  var estimate = rounded_up(tilt.slope, dataset.weights.denominator, bits)
   while ahead.pop((a, b) => is_sooner(a, b, basis, dataset)) is some(meeting) {
-    slope = slope.add(dataset.rows[meeting.row].weight.mul(jump.mul(meeting.speed)))
-    if not is_downhill(slope, tilt.direction) { return meeting.row }
+    row = meeting.row
+    rises[row] = jump.mul(meeting.speed)
+    estimate = estimate.add(rounded_up(rises[row], dataset.rows[row].multiplier, bits))
+    if estimate.negative { continue }
+    if estimate.compare(margin) > 0 { return row }
+    if not is_downhill(tilt.slope.add(dataset.weights.total(rises)), tilt.direction) { return row }
   }
 
   panic("the loss rises once the plane has passed every row")
+}
+
+// The quotient in units of 2^-bits.
+fn rounded_up(dividend: Integer, divisor: Positive, bits: Size) -> Integer {
+  dividend.shl(bits).div_rounded(divisor, :ceiling) else panic("a positive number isn't 0")
 }
 
 fn is_sooner(a: Meeting, b: Meeting, basis: Basis, dataset: Dataset) -> Bool {
@@ -184,13 +199,11 @@ fn is_sooner(a: Meeting, b: Meeting, basis: Basis, dataset: Dataset) -> Bool {
 }
 
 // Each free row pulls at its side's rate, and the pinned rows balance them.
-fn pulls(basis: Basis, position: Position, dataset: Dataset, rates: Rates) -> List<Integer> {
-  var all = List.filled_by(dataset.rows.size, at => {
-    dataset.rows[at].weight.mul(basis.determinant).mul(rate_on(position.sides[at], rates))
-  })
-
+fn pulls(basis: Basis, position: Position, rates: Rates) -> List<Pull> {
+  var all =
+    position.sides.map(side => Pull.times_weight(basis.determinant.mul(rate_on(side, rates))))
   for pin in basis.pins {
-    all[pin.row] = whole.dot(position.net_pull, pin.direction).neg()
+    all[pin.row] = :outright(whole.dot(position.net_pull, pin.direction).neg())
   }
 
   all

@@ -1,6 +1,6 @@
 import random
 import ./certificate
-import ./helpers { observations_of }
+import ./helpers { number, observation_of, observations_of }
 import ./model
 
 // The rows hold any intercept's terms themselves.
@@ -110,6 +110,28 @@ test "from any start, each step on tied data makes progress, so no basis comes b
       after = standing(basis, untied, percentile)
       changes = List.filled_by(after.size, at => after[at].compare(before[at]))
       expect changes.first_where(change => change != 0) == -1
+    }
+  }
+}
+
+// With one coefficient, a step that stops at the right row is the only one needed. These predictors
+// often leave the slope at 0, or with long denominators, nearer to it than the estimate can tell.
+test "a step stops at the right row, however near the slope comes to 0" (seed: u64) {
+  var rng = random.new(seed)
+  for prefix in ["", "1{"0".repeat(40)}"] {
+    for count in [4, 4, 4, 6, 8, 70] {
+      observations = List.filled_by(count, _ => {
+        observation_of([number("1/{prefix}{5 + rng.below(3)}"), Fraction.from_int(rng.below(5))])
+      })
+
+      dataset = Dataset(observations, false)
+      rates = Rates(Fraction.percent(50))
+      var basis = Basis(dataset)
+      start = Position(basis, basis.plane(dataset), dataset, rates)
+      tilt = best_tilt(basis, start, dataset, rates) else continue
+      basis.swap(dataset, tilt.slot, stopping_row(tilt, basis, start, dataset, rates))
+      end = Position(basis, basis.plane(dataset), dataset, rates)
+      expect best_tilt(basis, end, dataset, rates) is none
     }
   }
 }

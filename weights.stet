@@ -8,10 +8,10 @@ import ./whole { Positive }
 
 pub type Weights { pub readonly denominator: Positive, layout: Layout }
 
-type Layout = listed(List<Integer>) | halves(Half, Half)
+type Layout = listed(List<Positive>) | halves(Half, Half)
 
 // `factor` takes this half's own common denominator to the one for both halves.
-type Half { size: Size, factor: Integer, layout: Layout }
+type Half { size: Size, factor: Positive, layout: Layout }
 
 // Up to this many weights are listed, since a list is quicker to add up than a tree.
 const most_listed = 32
@@ -26,7 +26,7 @@ pub fn Weights.new(denominators: [Positive]) -> Weights {
   if denominators.size <= most_listed {
     var denominator: Positive = whole.one()
     for own in denominators { denominator = whole.lcm(denominator, own) }
-    listed = denominators.map(own => whole.divide_exactly(denominator, own))
+    listed = denominators.map(own => Positive(whole.divide_exactly(denominator, own)))
     return Weights { denominator, layout: :listed(listed) }
   }
 
@@ -42,7 +42,7 @@ pub fn Weights.new(denominators: [Positive]) -> Weights {
 }
 
 fn Half.new(take weights: Weights, size: Size, denominator: Positive) -> Half {
-  factor = whole.divide_exactly(denominator, weights.denominator)
+  factor: Positive = whole.divide_exactly(denominator, weights.denominator)
   Half { size, factor, layout: weights.layout }
 }
 
@@ -61,6 +61,17 @@ pub fn Weights.total(self, values: [Integer]) -> Integer {
   @layout.total(values)
 }
 
+// Works out `width` totals in one pass, which is quicker than a pass for each.
+// `add(sums, at, factor)` has to add the values at that position to the sums, each times the
+// factor.
+pub fn Weights.totals(
+  self,
+  width: Size,
+  add: fn(edit List<Integer>, Size, Integer),
+) -> List<Integer> {
+  @layout.totals(0, width, add)
+}
+
 pub spec fn Weights.exact(self, at: Int) -> Int { @layout.exact(at) }
 
 fn Layout.get(self, at: Size) -> Integer {
@@ -74,26 +85,77 @@ fn Layout.get(self, at: Size) -> Integer {
 }
 
 fn Layout.total(self, values: [Integer]) -> Integer {
-  claim result.value() == @exact_total(values)
+  claim result.value() == @exact_total(values, values.size)
 
   match self {
     :listed(weights) => whole.dot(weights, values)
     :halves(first, second) => {
       early = first.factor.mul(first.layout.total(values[..first.size]))
       late = second.factor.mul(second.layout.total(values[first.size..]))
+      proof halves_add_up(self, first, second, values, values.size)
       early.add(late)
     }
   }
 }
 
-spec fn Layout.exact(self, at: Int) -> Int {
+fn Layout.totals(
+  self,
+  start: Size,
+  width: Size,
+  add: fn(edit List<Integer>, Size, Integer),
+) -> List<Integer> {
   match self {
-    :listed(weights) => whole.value_at(weights, at)
+    :listed(weights) => {
+      var sums = List.filled(width, whole.zero())
+      for at, weight in weights { add(edit sums, start + at, weight) }
+      sums
+    }
+    :halves(first, second) => {
+      early = first.layout.totals(start, width, add)
+      late = second.layout.totals(start + first.size, width, add)
+      List.filled_by(width, at => first.factor.mul(early[at]).add(second.factor.mul(late[at])))
+    }
+  }
+}
+
+spec fn Layout.exact(self, at: Int) -> Int {
+  claim result >= 0
+
+  match self {
+    :listed(weights) => if 0 <= at < weights.size { weights[at].value() } else { 0 }
     :halves(first, _) if at < first.size => first.factor.value() * first.layout.exact(at)
     :halves(first, second) => second.factor.value() * second.layout.exact(at - first.size)
   }
 }
 
-spec fn Layout.exact_total(self, values: [Integer]) -> Int {
-  range_list(0, values.size).sum(at => @exact(at) * whole.value_at(values, at))
+spec fn Layout.exact_total(self, values: [Integer], count: Int) -> Int {
+  range_list(0, count).sum(at => @exact(at) * whole.value_at(values, at))
+}
+
+proof fn halves_add_up(layout: Layout, first: Half, second: Half, values: [Integer], count: Int) {
+  require layout == :halves(first, second), first.size <= values.size, 0 <= count <= values.size
+  decreases count
+
+  claim layout.exact_total(values, count)
+    == first.factor.value() * first.layout.exact_total(values[..first.size], min(count, first.size))
+      + second.factor.value() * second.layout.exact_total(
+        values[first.size..],
+        max(count - first.size, 0),
+      )
+
+  if count > 0 {
+    last = count - 1
+    value = values[last].value()
+    halves_add_up(layout, first, second, values, last)
+    prove layout.exact_total(values, count)
+      == layout.exact_total(values, last) + layout.exact(last) * value
+    if last < first.size {
+      prove first.layout.exact_total(values[..first.size], count)
+        == first.layout.exact_total(values[..first.size], last) + first.layout.exact(last) * value
+    } else {
+      at = last - first.size
+      prove second.layout.exact_total(values[first.size..], at + 1)
+        == second.layout.exact_total(values[first.size..], at) + second.layout.exact(at) * value
+    }
+  }
 }

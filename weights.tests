@@ -21,4 +21,11 @@ test "a tree of any depth gives what a plain list of weights would" (seed: u64) 
   expect weights.denominator == common
   expect List.filled_by(count, at => weights.get(at)) == plain
   expect weights.total(values) == whole.dot(plain, values)
+
+  totals = weights.totals(2, (sums, at, factor) => {
+    sums[0] = sums[0].add(factor.mul(values[at]))
+    sums[1] = sums[1].add(factor.mul(denominators[at]))
+  })
+
+  expect totals == [whole.dot(plain, values), common.mul_int(count)]
 }

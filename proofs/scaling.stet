@@ -9,16 +9,13 @@ spec fn scales(
   has_intercept: Bool,
 ) -> Bool {
   row.terms.size == dataset.width
-    and row.stands_for(observation, has_intercept, dataset.denominator)
+    and row.stands_for(observation, has_intercept)
     and fit.shows_plane(dataset, has_intercept)
 }
 
 // A number in the units of this row and this fit's plane.
-spec fn unscaled(n: Int, fit: Fit, row: Row, dataset: Dataset) -> Ratio {
-  Ratio {
-    top: n,
-    bottom: max(fit.plane.denominator.value() * row.multiplier(dataset.denominator), 1),
-  }
+spec fn unscaled(n: Int, fit: Fit, row: Row) -> Ratio {
+  Ratio { top: n, bottom: fit.plane.denominator.value() * row.multiplier.value() }
 }
 
 spec fn first_terms(fit: Fit, row: Row, count: Int) -> Int {
@@ -39,9 +36,9 @@ proof fn height_is_scaled(
   decreases count
 
   claim fit.height(observation.predictors[..count])
-    .same_as(unscaled(first_terms(fit, row, count + Int(has_intercept)), fit, row, dataset))
+    .same_as(unscaled(first_terms(fit, row, count + Int(has_intercept)), fit, row))
 
-  multiplier = row.multiplier(dataset.denominator)
+  multiplier = row.multiplier.value()
   prove multiplier > 0
   prove fit.plane.denominator.value() * multiplier > 0
   if count > 0 {
@@ -57,7 +54,7 @@ proof fn height_is_scaled(
     term = Ratio { top: row.terms[column].value(), bottom: multiplier }
     ratio.spelling_is_ignored(slope, coefficient, predictor, term)
     before = fit.height(observation.predictors[..last])
-    scaled = unscaled(first_terms(fit, row, column), fit, row, dataset)
+    scaled = unscaled(first_terms(fit, row, column), fit, row)
     prove first_terms(fit, row, column + 1) == scaled.top + coefficient.times(term).top
     ratio.tops_add(before, scaled, slope.times(predictor), coefficient.times(term))
   }
@@ -72,13 +69,12 @@ proof fn residual_is_scaled(
 ) {
   require scales(fit, observation, row, dataset, has_intercept)
 
-  claim residual(fit, observation)
-    .same_as(unscaled(fit.plane.exact_residual(row), fit, row, dataset))
+  claim residual(fit, observation).same_as(unscaled(fit.plane.exact_residual(row), fit, row))
 
   height_is_scaled(fit, observation, row, dataset, has_intercept, observation.predictors.size)
-  prove fit.plane.denominator.value() * row.multiplier(dataset.denominator) > 0
-  outcome = unscaled(row.outcome.value() * fit.plane.denominator.value(), fit, row, dataset)
-  height = unscaled(whole.dot_value(row.terms, fit.plane.numerators), fit, row, dataset)
+  prove fit.plane.denominator.value() * row.multiplier.value() > 0
+  outcome = unscaled(row.outcome.value() * fit.plane.denominator.value(), fit, row)
+  height = unscaled(whole.dot_value(row.terms, fit.plane.numerators), fit, row)
   ratio.tops_add(observation.outcome.value(), outcome, fit.height(observation.predictors), height)
 }
 
@@ -97,9 +93,9 @@ proof fn order_is_scaled(
 
   height_is_scaled(a, observation, row, dataset, has_intercept, observation.predictors.size)
   height_is_scaled(b, observation, row, dataset, has_intercept, observation.predictors.size)
-  prove row.multiplier(dataset.denominator) > 0
-  scaled_a = unscaled(whole.dot_value(row.terms, a.plane.numerators), a, row, dataset)
-  scaled_b = unscaled(whole.dot_value(row.terms, b.plane.numerators), b, row, dataset)
+  prove row.multiplier.value() > 0
+  scaled_a = unscaled(whole.dot_value(row.terms, a.plane.numerators), a, row)
+  scaled_b = unscaled(whole.dot_value(row.terms, b.plane.numerators), b, row)
   ratio.spelling_is_ignored(
     a.height(observation.predictors),
     scaled_a,
@@ -110,38 +106,48 @@ proof fn order_is_scaled(
     a.height(observation.predictors).minus(b.height(observation.predictors)),
     scaled_a.minus(scaled_b),
   )
-  prove scaled_a.bottom == a.plane.denominator.value() * row.multiplier(dataset.denominator)
-  prove scaled_b.bottom == b.plane.denominator.value() * row.multiplier(dataset.denominator)
+  prove scaled_a.bottom == a.plane.denominator.value() * row.multiplier.value()
+  prove scaled_b.bottom == b.plane.denominator.value() * row.multiplier.value()
   ratio.order_ignores_a_factor(
     Ratio { top: scaled_a.top, bottom: a.plane.denominator.value() },
     Ratio { top: scaled_b.top, bottom: b.plane.denominator.value() },
-    row.multiplier(dataset.denominator),
+    row.multiplier.value(),
   )
   prove (scaled_a.minus(scaled_b).top > 0) == crossings.predicts_more(a, b, row)
 }
 
+// One row's share of the loss, in the caller's units.
+spec fn scaled_error(fit: Fit, dataset: Dataset, at: Int) -> Ratio {
+  Ratio {
+    top: fit.plane.exact_row_loss(dataset, at, fit.percentile),
+    bottom: fit.scaled_loss(dataset, at).bottom,
+  }
+}
+
 proof fn error_is_scaled(
   fit: Fit,
-  observation: Observation,
-  row: Row,
+  observations: [Observation],
   dataset: Dataset,
   has_intercept: Bool,
+  at: Int,
 ) {
-  require scales(fit, observation, row, dataset, has_intercept)
+  require dataset.stands_for(observations, has_intercept), fit.shows_plane(dataset, has_intercept)
+  require 0 <= at < observations.size
 
-  claim error(fit, observation).same_as(fit.scaled_loss([row], dataset))
+  claim error(fit, observations[at]).same_as(scaled_error(fit, dataset, at))
 
+  (observation, row) = (observations[at], dataset.rows[at])
   residual_is_scaled(fit, observation, row, dataset, has_intercept)
-  prove fit.plane.denominator.value() * row.multiplier(dataset.denominator) > 0
+  prove fit.plane.denominator.value() * row.multiplier.value() > 0
   miss = residual(fit, observation)
-  scaled = unscaled(fit.plane.exact_residual(row), fit, row, dataset)
+  scaled = unscaled(fit.plane.exact_residual(row), fit, row)
   prove (miss.top >= 0) == (scaled.top >= 0)
   share = fit.percentile.value()
   rate = if miss.top >= 0 { share } else { share.minus(Ratio.of(1)) }
   prove plane.lopsided_error(scaled.top, fit.percentile) == scaled.top * rate.top
-  prove fit.plane.exact_loss([row], fit.percentile) == row.weight.value() * (scaled.top * rate.top)
-  prove scaled.times(rate).same_as(fit.scaled_loss([row], dataset))
-  ratio.sameness_carries(miss.times(rate), scaled.times(rate), fit.scaled_loss([row], dataset))
+  prove scaled_error(fit, dataset, at).top == dataset.weights.exact(at) * (scaled.top * rate.top)
+  prove scaled.times(rate).same_as(scaled_error(fit, dataset, at))
+  ratio.sameness_carries(miss.times(rate), scaled.times(rate), scaled_error(fit, dataset, at))
 }
 
 proof fn loss_is_scaled(
@@ -155,23 +161,20 @@ proof fn loss_is_scaled(
   require 0 <= count <= observations.size
   decreases count
 
-  claim total_error(fit, observations[..count])
-    .same_as(fit.scaled_loss(dataset.rows[..count], dataset))
+  claim total_error(fit, observations[..count]).same_as(fit.scaled_loss(dataset, count))
 
   if count > 0 {
     last = count - 1
-    row = dataset.rows[last]
     loss_is_scaled(fit, observations, dataset, has_intercept, last)
-    error_is_scaled(fit, observations[last], row, dataset, has_intercept)
+    error_is_scaled(fit, observations, dataset, has_intercept, last)
     before = total_error(fit, observations[..last])
-    prove fit.plane.exact_loss(dataset.rows[..count], fit.percentile)
-      == fit.plane.exact_loss(dataset.rows[..last], fit.percentile)
-        + fit.plane.exact_loss([row], fit.percentile)
+    prove fit.scaled_loss(dataset, count).top
+      == fit.scaled_loss(dataset, last).top + scaled_error(fit, dataset, last).top
     ratio.tops_add(
       before,
-      fit.scaled_loss(dataset.rows[..last], dataset),
+      fit.scaled_loss(dataset, last),
       error(fit, observations[last]),
-      fit.scaled_loss([row], dataset),
+      scaled_error(fit, dataset, last),
     )
   }
 }
@@ -214,7 +217,7 @@ internal proof fn sound_fit_keeps_them(
   loss_is_scaled(fit, observations, dataset, has_intercept, observations.size)
   ratio.sameness_carries(
     fit.loss.value(),
-    fit.scaled_loss(dataset.rows, dataset),
+    fit.scaled_loss(dataset, dataset.rows.size),
     total_error(fit, observations),
   )
 }
