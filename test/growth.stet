@@ -36,4 +36,20 @@ fn try_denominators() {
   }
 }
 
-fn main() { try_denominators() }
+// The shares 1/steps, 2/steps and so on, up to the last one below 1.
+fn grid(steps: Int) -> List<Fraction> {
+  List.filled_by(steps - 1, at => Fraction.read("{at + 1}/{steps}") else panic("it's a ratio"))
+}
+
+// Twenty times the percentiles should take about twenty times as long.
+fn try_percentiles() {
+  observations = trips(1000, false, false)
+  few = timed(observations, grid(50), forever)
+  many = timed(observations, grid(1000), few * 60)
+  Console.print("999 percentiles: {many}, against {few} for 49")
+}
+
+fn main() {
+  try_denominators()
+  try_percentiles()
+}
