@@ -36,17 +36,25 @@ fn try_denominators() {
   }
 }
 
+type Order = rising | falling | shuffled | all_the_same
+
 // The shares 1/steps, 2/steps and so on, up to the last one below 1.
-fn grid(steps: Int) -> List<Fraction> {
-  List.filled_by(steps - 1, at => Fraction.read("{at + 1}/{steps}") else panic("it's a ratio"))
+fn grid(steps: Int, order: Order) -> List<Fraction> {
+  var numerators = List.filled_by(steps - 1, at => if order is :all_the_same { 1 } else { at + 1 })
+  var rng = random.new(1)
+  if order is :falling { numerators.reverse() }
+  if order is :shuffled { rng.shuffle(edit numerators) }
+  numerators.map(n => Fraction.read("{n}/{steps}") else panic("it's a ratio"))
 }
 
-// Twenty times the percentiles should take about twenty times as long.
+// Twenty times the percentiles should take about twenty times as long, in any order.
 fn try_percentiles() {
   observations = trips(1000, false, false)
-  few = timed(observations, grid(50), forever)
-  many = timed(observations, grid(1000), few * 60)
-  Console.print("999 percentiles: {many}, against {few} for 49")
+  for order in Order.all {
+    few = timed(observations, grid(50, order), forever)
+    many = timed(observations, grid(1000, order), few * 60)
+    Console.print("999 percentiles, {order}: {many}, against {few} for 49")
+  }
 }
 
 fn main() {
