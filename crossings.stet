@@ -1,76 +1,166 @@
 // Finds the rows where two fits are in the wrong order.
-import ./dataset { Row }
+import ./dataset { Observation }
 import ./fitting { Fit }
-import ./fraction
-import ./whole
+import ./fraction { Fraction, is_less }
+import ./ratio
+
+part proofs/ordering
 
 // At the observation `row`, the fit for a lower percentile predicts strictly more than the fit for
 // a higher one. `lower` and `higher` are their positions among the report's fits.
 pub data Crossing { row: Size, lower: Size, higher: Size }
 
 // Returns each crossing once, in order of `row`, then `lower`, then `higher`.
-internal fn find(fits: [Fit], rows: [Row]) -> List<Crossing> {
-  claim are_all_crossings(result, fits, rows)
+internal fn find(fits: [Fit], observations: [Observation]) -> List<Crossing> {
+  claim are_all_crossings(result, fits, observations)
   claim are_in_order(result)
 
-  var crossings = List<Crossing>()
-  pairs = rising_pairs(fits)
-  for at, row in rows {
-    invariant every each in crossings { is_crossing(each.row, each.lower, each.higher, fits, rows) }
-    invariant has_crossings_of(crossings, fits, rows, at)
-    invariant are_in_order(crossings) and every each in crossings { each.row < at }
+  if fits.size < 2 { return [] }  // This saves predicting every row.
 
-    heights = fits.map(fit => whole.dot(row.terms, fit.plane.numerators))
+  percentiles = fits.map(fit => fit.percentile)
+  order = rising_order(percentiles)
+  var crossings = List<Crossing>()
+  for row, observation in observations {
+    invariant every each in crossings {
+      is_crossing(each.row, each.lower, each.higher, fits, observations)
+    }
+
+    invariant has_crossings_of(crossings, fits, observations, row)
+    invariant are_in_order(crossings) and every each in crossings { each.row < row }
+
+    heights = fits.map(fit => fit.predict(observation.predictors))
+    pairs = reversed_pairs(percentiles, order, heights)
+    prove every lower in 0..fits.size {
+      every higher in 0..fits.size {
+        is_reversed(lower, higher, percentiles, heights)
+          == is_crossing(row, lower, higher, fits, observations)
+      }
+    } by {
+      heights_compare_alike(heights[lower], heights[higher], fits[lower], fits[higher], observation)
+    }
+
     for done, pair in pairs {
       invariant every each in crossings {
-        is_crossing(each.row, each.lower, each.higher, fits, rows)
+        is_crossing(each.row, each.lower, each.higher, fits, observations)
       }
 
-      invariant has_crossings_of(crossings, fits, rows, at)
+      invariant has_crossings_of(crossings, fits, observations, row)
       invariant every each in pairs[..done] {
-        if predicts_more(fits[each.0], fits[each.1], row) {
-          crossings.has(Crossing { row: at, lower: each.0, higher: each.1 })
-        }
+        crossings.has(Crossing { row, lower: each.0, higher: each.1 })
       }
 
       invariant are_in_order(crossings)
 
-      (lower, higher) = pair
-      lower_height = heights[lower].mul(fits[higher].plane.denominator)
-      higher_height = heights[higher].mul(fits[lower].plane.denominator)
-      if lower_height.compare(higher_height) > 0 {
-        crossings.push(Crossing { row: at, lower, higher })
-      }
+      crossings.push(Crossing { row, lower: pair.0, higher: pair.1 })
     }
   }
 
   crossings
 }
 
-// The positions of each two fits whose first has the lower percentile.
-fn rising_pairs(fits: [Fit]) -> List<(Size, Size)> {
-  claim every pair in result { is_rising(pair.0, pair.1, fits) }
-  claim every lower in 0..fits.size {
-    every higher in 0..fits.size {
-      if is_rising(lower, higher, fits) { result.has((lower, higher)) }
+// The numbers' positions, from the least number's to the greatest's. The prover can't follow
+// `sort_with` through a comparison that may panic, so each is put in its place by a binary search.
+fn rising_order(numbers: [Fraction]) -> List<Size> {
+  claim is_rising_order(result, numbers)
+
+  var order = List<Size>()
+  for next, number in numbers {
+    invariant rises(order, numbers) and every each in order { each < next }
+    invariant every at in 0..next {
+      any each in order { each == at }
+    }
+
+    place = order.partition_point(each => numbers[each].compare(number) <= 0)
+    prove place == 0 or not is_less(number, numbers[order[place - 1]])
+    prove place == order.size or is_less(number, numbers[order[place]])
+    proof insertion_keeps_rising(order, place, next, numbers)
+    order.insert(place, next)
+  }
+
+  order
+}
+
+// The positions of each two fits whose first has the lower percentile and the greater height. This
+// is an insertion sort by height, which only passes over the pairs that are the wrong way round.
+fn reversed_pairs(
+  percentiles: [Fraction],
+  order: [Size],
+  heights: [Fraction],
+) -> List<(Size, Size)> {
+  proved require heights.size == percentiles.size, is_rising_order(order, percentiles)
+
+  claim every pair in result { is_reversed(pair.0, pair.1, percentiles, heights) }
+  claim every lower in 0..heights.size {
+    every higher in 0..heights.size {
+      if is_reversed(lower, higher, percentiles, heights) { result.has((lower, higher)) }
     }
   }
 
   claim are_pairs_in_order(result)
 
-  var pairs = List<(Size, Size)>()
-  for lower, a in fits {
-    for higher, b in fits {
-      if a.percentile.compare(b.percentile) < 0 { pairs.push((lower, higher)) }
+  var pairs = List<(Size, Size)>(), by_height = List<Size>()
+  for done, higher in order {
+    invariant rises(by_height, heights)
+    invariant every each in by_height { order[..done].has(each) }
+    invariant every each in order[..done] { by_height.has(each) }
+    invariant every pair in pairs {
+      is_reversed(pair.0, pair.1, percentiles, heights) and order[..done].has(pair.1)
     }
+
+    invariant has_pairs_of(pairs, order[..done], percentiles, heights)
+    invariant are_distinct(pairs)
+
+    var at = by_height.size
+    spec before = pairs
+    while at > 0 and heights[by_height[at - 1]].compare(heights[higher]) > 0 {
+      invariant 0 <= at <= by_height.size
+      invariant every i in at..by_height.size { is_less(heights[higher], heights[by_height[i]]) }
+      invariant every pair in pairs {
+        is_reversed(pair.0, pair.1, percentiles, heights)
+          and (order[..done].has(pair.1)
+            or (pair.1 == higher and any i in at..by_height.size { by_height[i] == pair.0 }))
+      }
+
+      invariant every pair in before { pairs.has(pair) }
+      invariant every i in at..by_height.size {
+        if is_reversed(by_height[i], higher, percentiles, heights) {
+          pairs.has((by_height[i], higher))
+        }
+      }
+
+      invariant are_distinct(pairs)
+
+      at -= 1
+      lower = by_height[at]
+      if percentiles[lower].compare(percentiles[higher]) < 0 { pairs.push((lower, higher)) }
+    }
+
+    prove every i in 0..at { not is_less(heights[higher], heights[by_height[i]]) } by {
+      fraction.order_is_linear(heights[higher], heights[by_height[at - 1]], heights[by_height[i]])
+    }
+
+    prove every lower in 0..heights.size {
+      if is_reversed(lower, higher, percentiles, heights) { pairs.has((lower, higher)) }
+    } by {
+      prove order[..done].has(lower)
+      prove by_height.has(lower)
+    }
+
+    by_height.insert(at, higher)
   }
 
+  pairs.sort()
   pairs
 }
 
-internal spec fn are_all_crossings(crossings: [Crossing], fits: [Fit], rows: [Row]) -> Bool {
-  (every each in crossings { is_crossing(each.row, each.lower, each.higher, fits, rows) })
-    and has_crossings_of(crossings, fits, rows, rows.size)
+internal spec fn are_all_crossings(
+  crossings: [Crossing],
+  fits: [Fit],
+  observations: [Observation],
+) -> Bool {
+  (every each in crossings {
+    is_crossing(each.row, each.lower, each.higher, fits, observations)
+  }) and has_crossings_of(crossings, fits, observations, observations.size)
 }
 
 // The order is strict, so no crossing comes twice.
@@ -95,11 +185,16 @@ spec fn is_earlier_pair(a: (Size, Size), b: (Size, Size)) -> Bool {
 }
 
 // No crossing in the first `count` rows is left out.
-spec fn has_crossings_of(crossings: [Crossing], fits: [Fit], rows: [Row], count: Int) -> Bool {
+spec fn has_crossings_of(
+  crossings: [Crossing],
+  fits: [Fit],
+  observations: [Observation],
+  count: Int,
+) -> Bool {
   every row in 0..count {
     every lower in 0..fits.size {
       every higher in 0..fits.size {
-        if is_crossing(row, lower, higher, fits, rows) {
+        if is_crossing(row, lower, higher, fits, observations) {
           any each in crossings {
             each.row == row and each.lower == lower and each.higher == higher
           }
@@ -109,19 +204,20 @@ spec fn has_crossings_of(crossings: [Crossing], fits: [Fit], rows: [Row], count:
   }
 }
 
-spec fn is_crossing(row: Int, lower: Int, higher: Int, fits: [Fit], rows: [Row]) -> Bool {
-  0 <= row < rows.size
-    and is_rising(lower, higher, fits)
-    and predicts_more(fits[lower], fits[higher], rows[row])
-}
-
-spec fn is_rising(lower: Int, higher: Int, fits: [Fit]) -> Bool {
-  0 <= lower < fits.size
+spec fn is_crossing(
+  row: Int,
+  lower: Int,
+  higher: Int,
+  fits: [Fit],
+  observations: [Observation],
+) -> Bool {
+  0 <= row < observations.size
+    and 0 <= lower < fits.size
     and 0 <= higher < fits.size
-    and fraction.is_less(fits[lower].percentile, fits[higher].percentile)
+    and is_less(fits[lower].percentile, fits[higher].percentile)
+    and is_above(fits[lower], fits[higher], observations[row])
 }
 
-internal spec fn predicts_more(a: Fit, b: Fit, row: Row) -> Bool {
-  whole.dot_value(row.terms, a.plane.numerators) * b.plane.denominator.value()
-    > whole.dot_value(row.terms, b.plane.numerators) * a.plane.denominator.value()
+spec fn is_above(a: Fit, b: Fit, observation: Observation) -> Bool {
+  a.height(observation.predictors).minus(b.height(observation.predictors)).top > 0
 }

@@ -119,6 +119,10 @@ pub spec fn is_less(a: Fraction, b: Fraction) -> Bool {
   a.numerator.value() * b.denominator.value() < b.numerator.value() * a.denominator.value()
 }
 
+internal proof fn order_is_linear(a: Fraction, b: Fraction, c: Fraction) {
+  claim if is_less(a, c) { is_less(a, b) or is_less(b, c) }
+}
+
 // Returns the nearest F64, or none if that would be infinite.
 pub fn Fraction.to_float(self) -> F64? { @numerator.divide_to_float(@denominator) }
 

@@ -1,9 +1,7 @@
 // What a report means in the caller's own numbers. The other modules' claims are about the scaled
 // dataset, and proofs/scaling.stet carries them back to the observations and to `predict`.
-import ./crossings { Crossing }
 import ./dataset { Dataset, Observation, Row }
 import ./fitting { Fit }
-import ./fraction
 import ./plane
 import ./ratio { Ratio }
 import ./whole
@@ -42,27 +40,4 @@ spec fn keeps_shares(fit: Fit, observations: [Observation]) -> Bool {
   above = observations.count(each => residual(fit, each).top > 0)
   below * share.bottom <= share.top * observations.size
     and above * share.bottom <= (share.bottom - share.top) * observations.size
-}
-
-// A crossing is listed just where a lower percentile's fit predicts more than a higher one's.
-internal spec fn lists_crossings(
-  listed: [Crossing],
-  fits: [Fit],
-  observations: [Observation],
-) -> Bool {
-  every row, observation in observations {
-    every lower, a in fits {
-      every higher, b in fits {
-        is_listed = any each in listed {
-          each.row == row and each.lower == lower and each.higher == higher
-        }
-
-        is_listed == (fraction.is_less(a.percentile, b.percentile) and is_above(a, b, observation))
-      }
-    }
-  }
-}
-
-spec fn is_above(a: Fit, b: Fit, observation: Observation) -> Bool {
-  a.height(observation.predictors).minus(b.height(observation.predictors)).top > 0
 }

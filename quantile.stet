@@ -63,23 +63,14 @@ pub fn fit(
     }
   }
 
-  claim if succeeds {
-    crossings.are_all_crossings(
-      result.crossings,
-      result.fits,
-      Dataset(observations, has_intercept).rows,
-    )
-  }
-
-  claim if succeeds { crossings.are_in_order(result.crossings) }
-
   // These don't mention the dataset or the planes, so they can't share a mistake in the scaling.
   claim if succeeds {
     every each in result.fits { promises.are_kept(each, observations, has_intercept) }
   }
 
   claim if succeeds {
-    promises.lists_crossings(result.crossings, result.fits, observations)
+    crossings.are_all_crossings(result.crossings, result.fits, observations)
+      and crossings.are_in_order(result.crossings)
   }
 
   // Input is refused just when something is wrong with it, and the problem names what that is.
@@ -114,13 +105,11 @@ pub fn fit(
     fits.push(fitting.find(edit basis, dataset, percentile, has_intercept))
   }
 
-  found = crossings.find(fits, dataset.rows)
-  proof promises.crossings_are_the_callers(found, fits, observations, dataset, has_intercept)
   prove every each in fits { promises.are_kept(each, observations, has_intercept) } by {
     promises.sound_fit_keeps_them(each, observations, dataset, has_intercept)
   }
 
-  Report { crossings: found, fits }
+  Report { crossings: crossings.find(fits, observations), fits }
 }
 
 fn check_input(observations: [Observation], percentiles: [Fraction], has_intercept: Bool)

@@ -41,16 +41,6 @@ pub proof fn tops_add(a: Ratio, other_a: Ratio, b: Ratio, other_b: Ratio) {
   claim a.minus(b).same_as(Ratio { top: other_a.top - other_b.top, bottom: other_a.bottom })
 }
 
-// Dividing two numbers by the same factor leaves them in the same order.
-pub proof fn order_ignores_a_factor(a: Ratio, b: Ratio, factor: Int) {
-  require factor > 0
-
-  claim (Ratio { top: a.top, bottom: a.bottom * factor }.minus(Ratio {
-    top: b.top,
-    bottom: b.bottom * factor,
-  }).top > 0) == (a.minus(b).top > 0)
-}
-
 pub proof fn signs_agree(a: Ratio, b: Ratio) {
   require a.same_as(b)
 

@@ -78,44 +78,6 @@ proof fn residual_is_scaled(
   ratio.tops_add(observation.outcome.value(), outcome, fit.height(observation.predictors), height)
 }
 
-proof fn order_is_scaled(
-  a: Fit,
-  b: Fit,
-  observation: Observation,
-  row: Row,
-  dataset: Dataset,
-  has_intercept: Bool,
-) {
-  require scales(a, observation, row, dataset, has_intercept),
-    scales(b, observation, row, dataset, has_intercept)
-
-  claim crossings.predicts_more(a, b, row) == is_above(a, b, observation)
-
-  height_is_scaled(a, observation, row, dataset, has_intercept, observation.predictors.size)
-  height_is_scaled(b, observation, row, dataset, has_intercept, observation.predictors.size)
-  prove row.multiplier.value() > 0
-  scaled_a = unscaled(whole.dot_value(row.terms, a.plane.numerators), a, row)
-  scaled_b = unscaled(whole.dot_value(row.terms, b.plane.numerators), b, row)
-  ratio.spelling_is_ignored(
-    a.height(observation.predictors),
-    scaled_a,
-    b.height(observation.predictors),
-    scaled_b,
-  )
-  ratio.signs_agree(
-    a.height(observation.predictors).minus(b.height(observation.predictors)),
-    scaled_a.minus(scaled_b),
-  )
-  prove scaled_a.bottom == a.plane.denominator.value() * row.multiplier.value()
-  prove scaled_b.bottom == b.plane.denominator.value() * row.multiplier.value()
-  ratio.order_ignores_a_factor(
-    Ratio { top: scaled_a.top, bottom: a.plane.denominator.value() },
-    Ratio { top: scaled_b.top, bottom: b.plane.denominator.value() },
-    row.multiplier.value(),
-  )
-  prove (scaled_a.minus(scaled_b).top > 0) == crossings.predicts_more(a, b, row)
-}
-
 // One row's share of the loss, in the caller's units.
 spec fn scaled_error(fit: Fit, dataset: Dataset, at: Int) -> Ratio {
   Ratio {
@@ -220,28 +182,4 @@ internal proof fn sound_fit_keeps_them(
     fit.scaled_loss(dataset, dataset.rows.size),
     total_error(fit, observations),
   )
-}
-
-internal proof fn crossings_are_the_callers(
-  listed: [Crossing],
-  fits: [Fit],
-  observations: [Observation],
-  dataset: Dataset,
-  has_intercept: Bool,
-) {
-  require dataset.stands_for(observations, has_intercept)
-  require every fit in fits { fit.is_sound(dataset, has_intercept) }
-  require crossings.are_all_crossings(listed, fits, dataset.rows)
-
-  claim lists_crossings(listed, fits, observations)
-
-  prove every at, observation in observations {
-    every a in fits {
-      every b in fits {
-        crossings.predicts_more(a, b, dataset.rows[at]) == is_above(a, b, observation)
-      }
-    }
-  } by {
-    order_is_scaled(a, b, observation, dataset.rows[at], dataset, has_intercept)
-  }
 }

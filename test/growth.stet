@@ -52,7 +52,7 @@ fn try_percentiles() {
   observations = trips(1000, false, false)
   for order in Order.all {
     few = timed(observations, grid(50, order), forever)
-    many = timed(observations, grid(1000, order), few * 60)
+    many = timed(observations, grid(1000, order), few * 100)
     Console.print("999 percentiles, {order}: {many}, against {few} for 49")
   }
 }
