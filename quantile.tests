@@ -208,3 +208,7 @@ test "crossings are just the rows where predictions are out of order" {
 
   expect total > 0
 }
+
+test "the same line through other points is the same fit" {
+  expect fit_one(observed("0 0, 1 1"), 50) == fit_one(observed("0 0, 2 2"), 50)
+}
