@@ -24,6 +24,16 @@ pub type Fit {
 
 pub Fit is Equal
 
+// `==` goes by what a caller can read, so a Fit mustn't keep anything else.
+pub proof fn equality_is_by_public_fields(a: Fit, b: Fit) {
+  claim (a == b)
+    == (a.percentile == b.percentile
+      and a.intercept == b.intercept
+      and a.slopes == b.slopes
+      and a.support == b.support
+      and a.loss == b.loss)
+}
+
 // Any basis will do as a start, and it's left at this fit's.
 internal fn find(
   edit basis: Basis,
