@@ -19,7 +19,6 @@ pub type Fit {
   pub readonly support: List<Size>,
   // The distances above the plane times the percentile, plus those below it times the rest.
   pub readonly loss: Fraction,
-  internal plane: Plane,
 }
 
 pub Fit is Equal
@@ -64,14 +63,16 @@ internal fn find(
 
   coefficients = coefficients_of(plane)
   loss_denominator = plane.denominator.mul(dataset.weights.denominator).mul(percentile.denominator)
-  Fit {
+  fit = Fit {
     percentile,
     intercept: if has_intercept { coefficients[0] } else { Fraction.from_int(0) },
     slopes: coefficients[Int(has_intercept)..],
     support: solution.support,
     loss: fraction.in_lowest_terms(plane.loss(dataset, percentile), loss_denominator),
-    plane,
   }
+
+  prove fit.is_sound_by(plane, dataset, has_intercept)
+  fit
 }
 
 fn coefficients_of(plane: Plane) -> List<Fraction> {
@@ -115,30 +116,44 @@ pub spec fn Fit.height(self, predictors: [Fraction]) -> Ratio {
 
 // The coefficients that the caller sees are those of a plane that keeps all of the promises.
 internal spec fn Fit.is_sound(self, dataset: Dataset, has_intercept: Bool) -> Bool {
-  @shows_plane(dataset, has_intercept)
-    and @loss.value().same_as(@scaled_loss(dataset, dataset.rows.size))
-    and certificate.has_least_loss(@plane, dataset, @percentile)
-    and certificate.rests_on(@plane, @support, dataset)
-    and certificate.is_only_plane_on(@plane, @support, dataset)
-    and if has_intercept { certificate.keeps_shares(@plane, dataset.rows, @percentile) }
+  any plane: Plane { @is_sound_by(plane, dataset, has_intercept) }
 }
 
-internal spec fn Fit.shows_plane(self, dataset: Dataset, has_intercept: Bool) -> Bool {
-  @plane.numerators.size == dataset.width
+internal spec fn Fit.is_sound_by(
+  self,
+  plane: Plane,
+  dataset: Dataset,
+  has_intercept: Bool,
+) -> Bool {
+  @shows_plane(plane, dataset, has_intercept)
+    and @loss.value().same_as(@scaled_loss(plane, dataset, dataset.rows.size))
+    and certificate.has_least_loss(plane, dataset, @percentile)
+    and certificate.rests_on(plane, @support, dataset)
+    and certificate.is_only_plane_on(plane, @support, dataset)
+    and if has_intercept { certificate.keeps_shares(plane, dataset.rows, @percentile) }
+}
+
+internal spec fn Fit.shows_plane(
+  self,
+  plane: Plane,
+  dataset: Dataset,
+  has_intercept: Bool,
+) -> Bool {
+  plane.numerators.size == dataset.width
     and @slopes.size + Int(has_intercept) == dataset.width
     and (if has_intercept {
-      is_coefficient(@intercept, @plane, 0)
+      is_coefficient(@intercept, plane, 0)
     } else {
       @intercept.numerator.value() == 0
     })
-    and (every at, slope in @slopes { is_coefficient(slope, @plane, at + Int(has_intercept)) })
+    and (every at, slope in @slopes { is_coefficient(slope, plane, at + Int(has_intercept)) })
 }
 
 // The plane's loss on the dataset's first `count` rows, in the caller's units.
-internal spec fn Fit.scaled_loss(self, dataset: Dataset, count: Int) -> Ratio {
+internal spec fn Fit.scaled_loss(self, plane: Plane, dataset: Dataset, count: Int) -> Ratio {
   Ratio {
-    top: @plane.exact_loss(dataset, count, @percentile),
-    bottom: @plane.denominator.value() * dataset.weights.denominator.value()
+    top: plane.exact_loss(dataset, count, @percentile),
+    bottom: plane.denominator.value() * dataset.weights.denominator.value()
       * @percentile.denominator.value(),
   }
 }

@@ -2,7 +2,7 @@
 // dataset, and proofs/scaling.stet carries them back to the observations and to `predict`.
 import ./dataset { Dataset, Observation, Row }
 import ./fitting { Fit }
-import ./plane
+import ./plane { Plane, lopsided_error }
 import ./ratio { Ratio }
 import ./whole
 

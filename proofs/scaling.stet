@@ -3,6 +3,7 @@ part of promises
 
 spec fn scales(
   fit: Fit,
+  plane: Plane,
   observation: Observation,
   row: Row,
   dataset: Dataset,
@@ -10,152 +11,170 @@ spec fn scales(
 ) -> Bool {
   row.terms.size == dataset.width
     and row.stands_for(observation, has_intercept)
-    and fit.shows_plane(dataset, has_intercept)
+    and fit.shows_plane(plane, dataset, has_intercept)
 }
 
-// A number in the units of this row and this fit's plane.
-spec fn unscaled(n: Int, fit: Fit, row: Row) -> Ratio {
-  Ratio { top: n, bottom: fit.plane.denominator.value() * row.multiplier.value() }
+// A number in the units of this row and this plane.
+spec fn unscaled(n: Int, plane: Plane, row: Row) -> Ratio {
+  Ratio { top: n, bottom: plane.denominator.value() * row.multiplier.value() }
 }
 
-spec fn first_terms(fit: Fit, row: Row, count: Int) -> Int {
+spec fn first_terms(plane: Plane, row: Row, count: Int) -> Int {
   range_list(0, count)
-    .sum(at => whole.value_at(row.terms, at) * whole.value_at(fit.plane.numerators, at))
+    .sum(at => whole.value_at(row.terms, at) * whole.value_at(plane.numerators, at))
 }
 
 proof fn height_is_scaled(
   fit: Fit,
+  plane: Plane,
   observation: Observation,
   row: Row,
   dataset: Dataset,
   has_intercept: Bool,
   count: Int,
 ) {
-  require scales(fit, observation, row, dataset, has_intercept)
+  require scales(fit, plane, observation, row, dataset, has_intercept)
   require 0 <= count <= observation.predictors.size
   decreases count
 
   claim fit.height(observation.predictors[..count])
-    .same_as(unscaled(first_terms(fit, row, count + Int(has_intercept)), fit, row))
+    .same_as(unscaled(first_terms(plane, row, count + Int(has_intercept)), plane, row))
 
   multiplier = row.multiplier.value()
   prove multiplier > 0
-  prove fit.plane.denominator.value() * multiplier > 0
+  prove plane.denominator.value() * multiplier > 0
   if count > 0 {
     last = count - 1
     column = last + Int(has_intercept)
-    height_is_scaled(fit, observation, row, dataset, has_intercept, last)
+    height_is_scaled(fit, plane, observation, row, dataset, has_intercept, last)
     (slope, predictor) = (fit.slopes[last].value(), observation.predictors[last].value())
-    coefficient = Ratio {
-      top: fit.plane.numerators[column].value(),
-      bottom: fit.plane.denominator.value(),
-    }
+    coefficient = Ratio { top: plane.numerators[column].value(), bottom: plane.denominator.value() }
 
     term = Ratio { top: row.terms[column].value(), bottom: multiplier }
     ratio.spelling_is_ignored(slope, coefficient, predictor, term)
     before = fit.height(observation.predictors[..last])
-    scaled = unscaled(first_terms(fit, row, column), fit, row)
-    prove first_terms(fit, row, column + 1) == scaled.top + coefficient.times(term).top
+    scaled = unscaled(first_terms(plane, row, column), plane, row)
+    prove first_terms(plane, row, column + 1) == scaled.top + coefficient.times(term).top
     ratio.tops_add(before, scaled, slope.times(predictor), coefficient.times(term))
   }
 }
 
 proof fn residual_is_scaled(
   fit: Fit,
+  plane: Plane,
   observation: Observation,
   row: Row,
   dataset: Dataset,
   has_intercept: Bool,
 ) {
-  require scales(fit, observation, row, dataset, has_intercept)
+  require scales(fit, plane, observation, row, dataset, has_intercept)
 
-  claim residual(fit, observation).same_as(unscaled(fit.plane.exact_residual(row), fit, row))
+  claim residual(fit, observation).same_as(unscaled(plane.exact_residual(row), plane, row))
 
-  height_is_scaled(fit, observation, row, dataset, has_intercept, observation.predictors.size)
-  prove fit.plane.denominator.value() * row.multiplier.value() > 0
-  outcome = unscaled(row.outcome.value() * fit.plane.denominator.value(), fit, row)
-  height = unscaled(whole.dot_value(row.terms, fit.plane.numerators), fit, row)
+  height_is_scaled(
+    fit, plane, observation, row, dataset, has_intercept, observation.predictors.size,
+  )
+  prove plane.denominator.value() * row.multiplier.value() > 0
+  outcome = unscaled(row.outcome.value() * plane.denominator.value(), plane, row)
+  height = unscaled(whole.dot_value(row.terms, plane.numerators), plane, row)
   ratio.tops_add(observation.outcome.value(), outcome, fit.height(observation.predictors), height)
 }
 
 // One row's share of the loss, in the caller's units.
-spec fn scaled_error(fit: Fit, dataset: Dataset, at: Int) -> Ratio {
+spec fn scaled_error(fit: Fit, plane: Plane, dataset: Dataset, at: Int) -> Ratio {
   Ratio {
-    top: fit.plane.exact_row_loss(dataset, at, fit.percentile),
-    bottom: fit.scaled_loss(dataset, at).bottom,
+    top: plane.exact_row_loss(dataset, at, fit.percentile),
+    bottom: fit.scaled_loss(plane, dataset, at).bottom,
   }
 }
 
 proof fn error_is_scaled(
   fit: Fit,
+  plane: Plane,
   observations: [Observation],
   dataset: Dataset,
   has_intercept: Bool,
   at: Int,
 ) {
-  require dataset.stands_for(observations, has_intercept), fit.shows_plane(dataset, has_intercept)
+  require dataset.stands_for(observations, has_intercept),
+    fit.shows_plane(plane, dataset, has_intercept)
   require 0 <= at < observations.size
 
-  claim error(fit, observations[at]).same_as(scaled_error(fit, dataset, at))
+  claim error(fit, observations[at]).same_as(scaled_error(fit, plane, dataset, at))
 
   (observation, row) = (observations[at], dataset.rows[at])
-  residual_is_scaled(fit, observation, row, dataset, has_intercept)
-  prove fit.plane.denominator.value() * row.multiplier.value() > 0
+  residual_is_scaled(fit, plane, observation, row, dataset, has_intercept)
+  prove plane.denominator.value() * row.multiplier.value() > 0
   miss = residual(fit, observation)
-  scaled = unscaled(fit.plane.exact_residual(row), fit, row)
+  scaled = unscaled(plane.exact_residual(row), plane, row)
   prove (miss.top >= 0) == (scaled.top >= 0)
   share = fit.percentile.value()
   rate = if miss.top >= 0 { share } else { share.minus(Ratio.of(1)) }
-  prove plane.lopsided_error(scaled.top, fit.percentile) == scaled.top * rate.top
-  prove scaled_error(fit, dataset, at).top == dataset.weights.exact(at) * (scaled.top * rate.top)
-  prove scaled.times(rate).same_as(scaled_error(fit, dataset, at))
-  ratio.sameness_carries(miss.times(rate), scaled.times(rate), scaled_error(fit, dataset, at))
+  prove lopsided_error(scaled.top, fit.percentile) == scaled.top * rate.top
+  prove scaled_error(fit, plane, dataset, at).top
+    == dataset.weights.exact(at) * (scaled.top * rate.top)
+  prove scaled.times(rate).same_as(scaled_error(fit, plane, dataset, at))
+  ratio.sameness_carries(
+    miss.times(rate),
+    scaled.times(rate),
+    scaled_error(fit, plane, dataset, at),
+  )
 }
 
 proof fn loss_is_scaled(
   fit: Fit,
+  plane: Plane,
   observations: [Observation],
   dataset: Dataset,
   has_intercept: Bool,
   count: Int,
 ) {
-  require dataset.stands_for(observations, has_intercept), fit.shows_plane(dataset, has_intercept)
+  require dataset.stands_for(observations, has_intercept),
+    fit.shows_plane(plane, dataset, has_intercept)
   require 0 <= count <= observations.size
   decreases count
 
-  claim total_error(fit, observations[..count]).same_as(fit.scaled_loss(dataset, count))
+  claim total_error(fit, observations[..count]).same_as(fit.scaled_loss(plane, dataset, count))
 
   if count > 0 {
     last = count - 1
-    loss_is_scaled(fit, observations, dataset, has_intercept, last)
-    error_is_scaled(fit, observations, dataset, has_intercept, last)
+    loss_is_scaled(fit, plane, observations, dataset, has_intercept, last)
+    error_is_scaled(fit, plane, observations, dataset, has_intercept, last)
     before = total_error(fit, observations[..last])
-    prove fit.scaled_loss(dataset, count).top
-      == fit.scaled_loss(dataset, last).top + scaled_error(fit, dataset, last).top
+    prove fit.scaled_loss(plane, dataset, count).top
+      == fit.scaled_loss(plane, dataset, last).top + scaled_error(fit, plane, dataset, last).top
     ratio.tops_add(
       before,
-      fit.scaled_loss(dataset, last),
+      fit.scaled_loss(plane, dataset, last),
       error(fit, observations[last]),
-      scaled_error(fit, dataset, last),
+      scaled_error(fit, plane, dataset, last),
     )
   }
 }
 
-proof fn sides_are_counted_alike(fit: Fit, observations: [Observation], rows: [Row], count: Int) {
+proof fn sides_are_counted_alike(
+  fit: Fit,
+  plane: Plane,
+  observations: [Observation],
+  rows: [Row],
+  count: Int,
+) {
   require 0 <= count <= rows.size, rows.size == observations.size
   require every at, row in rows {
-    (residual(fit, observations[at]).top < 0) == (fit.plane.exact_residual(row) < 0)
-      and (residual(fit, observations[at]).top > 0) == (fit.plane.exact_residual(row) > 0)
+    (residual(fit, observations[at]).top < 0) == (plane.exact_residual(row) < 0)
+      and (residual(fit, observations[at]).top > 0) == (plane.exact_residual(row) > 0)
   }
 
   decreases count
 
   claim observations[..count].count(each => residual(fit, each).top < 0)
-    == rows[..count].count(row => fit.plane.exact_residual(row) < 0)
+    == rows[..count].count(row => plane.exact_residual(row) < 0)
   claim observations[..count].count(each => residual(fit, each).top > 0)
-    == rows[..count].count(row => fit.plane.exact_residual(row) > 0)
+    == rows[..count].count(row => plane.exact_residual(row) > 0)
 
-  if count > 0 { sides_are_counted_alike(fit, observations, rows, count - 1) }
+  if count > 0 {
+    sides_are_counted_alike(fit, plane, observations, rows, count - 1)
+  }
 }
 
 internal proof fn sound_fit_keeps_them(
@@ -168,18 +187,37 @@ internal proof fn sound_fit_keeps_them(
 
   claim are_kept(fit, observations, has_intercept)
 
-  prove every at, row in dataset.rows {
-    (residual(fit, observations[at]).top < 0) == (fit.plane.exact_residual(row) < 0)
-      and (residual(fit, observations[at]).top > 0) == (fit.plane.exact_residual(row) > 0)
+  prove every plane: Plane {
+    if fit.is_sound_by(plane, dataset, has_intercept) { are_kept(fit, observations, has_intercept) }
   } by {
-    residual_is_scaled(fit, observations[at], row, dataset, has_intercept)
+    its_plane_keeps_them(fit, plane, observations, dataset, has_intercept)
+  }
+}
+
+proof fn its_plane_keeps_them(
+  fit: Fit,
+  plane: Plane,
+  observations: [Observation],
+  dataset: Dataset,
+  has_intercept: Bool,
+) {
+  require dataset.stands_for(observations, has_intercept),
+    fit.is_sound_by(plane, dataset, has_intercept)
+
+  claim are_kept(fit, observations, has_intercept)
+
+  prove every at, row in dataset.rows {
+    (residual(fit, observations[at]).top < 0) == (plane.exact_residual(row) < 0)
+      and (residual(fit, observations[at]).top > 0) == (plane.exact_residual(row) > 0)
+  } by {
+    residual_is_scaled(fit, plane, observations[at], row, dataset, has_intercept)
   }
 
-  sides_are_counted_alike(fit, observations, dataset.rows, observations.size)
-  loss_is_scaled(fit, observations, dataset, has_intercept, observations.size)
+  sides_are_counted_alike(fit, plane, observations, dataset.rows, observations.size)
+  loss_is_scaled(fit, plane, observations, dataset, has_intercept, observations.size)
   ratio.sameness_carries(
     fit.loss.value(),
-    fit.scaled_loss(dataset, dataset.rows.size),
+    fit.scaled_loss(plane, dataset, dataset.rows.size),
     total_error(fit, observations),
   )
 }
