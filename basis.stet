@@ -32,7 +32,6 @@ pub fn Basis.new(dataset: Dataset) -> Basis fails DependentColumn {
   // Each pin starts by moving one coefficient alone, and its row means nothing until its pivot.
   pins = List.filled_by(dataset.width, column => Pin { row: 0, direction: axis(dataset, column) })
   var basis = Basis { pins, determinant: whole.one() }
-  proof axes_are_inverse(basis, dataset)
   for column in 0..dataset.width {
     // The earlier columns' pins hold rows, and the rest still hold their coefficients.
     invariant basis.is_inverse(column, dataset)

@@ -46,11 +46,11 @@ pub fn is_certified(plane: Plane, pulls: [Pull], dataset: Dataset, percentile: F
   floor = pulled_total(pulls, outcomes, dataset)
   if plane.loss(dataset, percentile).compare(floor) != 0 { return false }
 
-  prove every at in range_list(0, pulls.size) {
-    whole.value_at(outcomes, at) == outcome_at(dataset.rows, at)
+  // Without the lemma, only the longer search finds this.
+  prove floor.value() == loss_floor(pulls, dataset) by {
+    floor_is_pulled_total(pulls, outcomes, dataset)
   }
 
-  prove floor.value() == loss_floor(pulls, dataset)
   prove every rival: Plane {
     if rival.numerators.size == dataset.width {
       floor.value() * rival.denominator.value()

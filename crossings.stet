@@ -21,12 +21,7 @@ internal fn find(fits: [Fit], observations: [Observation]) -> List<Crossing> {
   order = rising_order(percentiles)
   var crossings = List<Crossing>()
   for row, observation in observations {
-    invariant every each in crossings {
-      is_crossing(each.row, each.lower, each.higher, fits, observations)
-    }
-
     invariant has_crossings_of(crossings, fits, observations, row)
-    invariant are_in_order(crossings) and every each in crossings { each.row < row }
 
     heights = fits.map(fit => fit.predict(observation.predictors))
     pairs = reversed_pairs(percentiles, order, heights)
@@ -40,16 +35,10 @@ internal fn find(fits: [Fit], observations: [Observation]) -> List<Crossing> {
     }
 
     for done, pair in pairs {
-      invariant every each in crossings {
-        is_crossing(each.row, each.lower, each.higher, fits, observations)
-      }
-
       invariant has_crossings_of(crossings, fits, observations, row)
       invariant every each in pairs[..done] {
         crossings.has(Crossing { row, lower: each.0, higher: each.1 })
       }
-
-      invariant are_in_order(crossings)
 
       crossings.push(Crossing { row, lower: pair.0, higher: pair.1 })
     }
@@ -66,13 +55,8 @@ fn rising_order(numbers: [Fraction]) -> List<Size> {
   var order = List<Size>()
   for next, number in numbers {
     invariant rises(order, numbers) and every each in order { each < next }
-    invariant every at in 0..next {
-      any each in order { each == at }
-    }
 
     place = order.partition_point(each => numbers[each].compare(number) <= 0)
-    prove place == 0 or not is_less(number, numbers[order[place - 1]])
-    prove place == order.size or is_less(number, numbers[order[place]])
     proof insertion_keeps_rising(order, place, next, numbers)
     order.insert(place, next)
   }
@@ -103,6 +87,8 @@ fn reversed_pairs(
     invariant rises(by_height, heights)
     invariant every each in by_height { order[..done].has(each) }
     invariant every each in order[..done] { by_height.has(each) }
+
+    // So far, the pairs are just the reversed ones whose higher fit is done, and none comes twice.
     invariant every pair in pairs {
       is_reversed(pair.0, pair.1, percentiles, heights) and order[..done].has(pair.1)
     }
@@ -113,8 +99,6 @@ fn reversed_pairs(
     var at = by_height.size
     spec before = pairs
     while at > 0 and heights[by_height[at - 1]].compare(heights[higher]) > 0 {
-      invariant 0 <= at <= by_height.size
-      invariant every i in at..by_height.size { is_less(heights[higher], heights[by_height[i]]) }
       invariant every pair in pairs {
         is_reversed(pair.0, pair.1, percentiles, heights)
           and (order[..done].has(pair.1)
@@ -142,7 +126,6 @@ fn reversed_pairs(
     prove every lower in 0..heights.size {
       if is_reversed(lower, higher, percentiles, heights) { pairs.has((lower, higher)) }
     } by {
-      prove order[..done].has(lower)
       prove by_height.has(lower)
     }
 

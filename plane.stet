@@ -47,10 +47,6 @@ pub fn Plane.loss(self, dataset: Dataset, percentile: Fraction) -> Integer {
     residual.mul(if residual.negative { rates.below } else { rates.above })
   })
 
-  prove every at in range_list(0, errors.size) {
-    whole.value_at(errors, at) == lopsided_error(@exact_residual(dataset.rows[at]), percentile)
-  }
-
   proof sum_same(
     range_list(0, errors.size),
     at => dataset.weights.exact(at) * whole.value_at(errors, at),

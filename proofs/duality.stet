@@ -78,6 +78,20 @@ spec fn loss_floor(pulls: [Pull], dataset: Dataset) -> Int {
     .sum(at => pull_at(pulls, dataset, at) * outcome_at(dataset.rows, at))
 }
 
+proof fn floor_is_pulled_total(pulls: [Pull], outcomes: [Integer], dataset: Dataset) {
+  require outcomes.size == dataset.rows.size,
+    every at, row in dataset.rows { outcomes[at] == row.outcome }
+
+  claim loss_floor(pulls, dataset) == range_list(0, outcomes.size)
+    .sum(at => pull_at(pulls, dataset, at) * whole.value_at(outcomes, at))
+
+  sum_same(
+    range_list(0, outcomes.size),
+    at => pull_at(pulls, dataset, at) * outcome_at(dataset.rows, at),
+    at => pull_at(pulls, dataset, at) * whole.value_at(outcomes, at),
+  )
+}
+
 // One row's term in one column, times the row's pull and the column's coefficient.
 spec fn cell(rival: Plane, pulls: [Pull], dataset: Dataset, at: Int, column: Int) -> Int {
   pull_at(pulls, dataset, at) * term_at(dataset.rows, at, column)

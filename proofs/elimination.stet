@@ -229,15 +229,6 @@ proof fn pivot_keeps_inverse(
   }
 }
 
-proof fn axes_are_inverse(basis: Basis, dataset: Dataset) {
-  require basis.has_shape(dataset), basis.determinant.value() == 1
-  require every slot, pin in basis.pins {
-    every at, n in pin.direction { n.value() == Int(at == slot) }
-  }
-
-  claim basis.is_inverse(0, dataset)
-}
-
 // The same facts without the slots, so that they don't depend on the pins' order.
 spec fn Basis.is_inverse_by_rows(self, dataset: Dataset) -> Bool {
   @has_shape(dataset)
@@ -278,7 +269,6 @@ proof fn order_of_pins_is_ignored(after: Basis, before: Basis, dataset: Dataset)
   claim after.is_inverse(dataset.width, dataset)
 
   slots_are_rows(before, dataset)
-  prove after.is_inverse_by_rows(dataset)
 }
 
 // The next pin's direction changes no later coefficient, since the later pins still hold those.

@@ -52,9 +52,7 @@ proof fn insertion_keeps_rising(positions: [Size], place: Int, new: Size, number
     fraction.order_is_linear(numbers[new], numbers[positions[place - 1]], numbers[positions[at]])
   }
 
-  claim every at in place..positions.size { is_less(numbers[new], numbers[positions[at]]) } by {
-    fraction.order_is_linear(numbers[new], numbers[positions[at]], numbers[positions[place]])
-  }
+  claim every at in place..positions.size { is_less(numbers[new], numbers[positions[at]]) }
 }
 
 proof fn heights_compare_alike(
@@ -70,6 +68,5 @@ proof fn heights_compare_alike(
   claim is_less(second, first) == is_above(a, b, observation)
 
   (high, low) = (a.height(observation.predictors), b.height(observation.predictors))
-  ratio.spelling_is_ignored(first.value(), high, second.value(), low)
   ratio.signs_agree(first.value().minus(second.value()), high.minus(low))
 }

@@ -41,8 +41,6 @@ proof fn height_is_scaled(
     .same_as(unscaled(first_terms(plane, row, count + Int(has_intercept)), plane, row))
 
   multiplier = row.multiplier.value()
-  prove multiplier > 0
-  prove plane.denominator.value() * multiplier > 0
   if count > 0 {
     last = count - 1
     column = last + Int(has_intercept)
@@ -55,6 +53,8 @@ proof fn height_is_scaled(
     before = fit.height(observation.predictors[..last])
     scaled = unscaled(first_terms(plane, row, column), plane, row)
     prove first_terms(plane, row, column + 1) == scaled.top + coefficient.times(term).top
+
+    // This is the induction's step: the earlier terms and the last have the same bottom.
     ratio.tops_add(before, scaled, slope.times(predictor), coefficient.times(term))
   }
 }
@@ -104,13 +104,11 @@ proof fn error_is_scaled(
 
   (observation, row) = (observations[at], dataset.rows[at])
   residual_is_scaled(fit, plane, observation, row, dataset, has_intercept)
-  prove plane.denominator.value() * row.multiplier.value() > 0
   miss = residual(fit, observation)
   scaled = unscaled(plane.exact_residual(row), plane, row)
   prove (miss.top >= 0) == (scaled.top >= 0)
   share = fit.percentile.value()
   rate = if miss.top >= 0 { share } else { share.minus(Ratio.of(1)) }
-  prove lopsided_error(scaled.top, fit.percentile) == scaled.top * rate.top
   prove scaled_error(fit, plane, dataset, at).top
     == dataset.weights.exact(at) * (scaled.top * rate.top)
   prove scaled.times(rate).same_as(scaled_error(fit, plane, dataset, at))
@@ -141,8 +139,6 @@ proof fn loss_is_scaled(
     loss_is_scaled(fit, plane, observations, dataset, has_intercept, last)
     error_is_scaled(fit, plane, observations, dataset, has_intercept, last)
     before = total_error(fit, observations[..last])
-    prove fit.scaled_loss(plane, dataset, count).top
-      == fit.scaled_loss(plane, dataset, last).top + scaled_error(fit, plane, dataset, last).top
     ratio.tops_add(
       before,
       fit.scaled_loss(plane, dataset, last),
