@@ -46,7 +46,9 @@ If several planes are equally good, you get the one with the lowest intercept, t
 A `Fraction` is an exact number of any size. Make one with `from_int`, `from_integer`, `from_decimal`, `from_ratio`, `percent` or `read`, which takes text such as `12`, `-0.75` or `2/3`. It has `add`, `sub`, `mul`, `div`, `compare` and `==`, and prints as a ratio. Only `to_fixed` and `to_float` round.
 
 ## Speed
-On one core, a percentile of noisy data with two decimal places takes about 7 seconds for a million rows with one predictor, 6 for 100,000 with five, and 3 for 5,000 with twenty. Heavy ties can take four times as long. So can thousands of different denominators, which also need about 3 KB of memory for each row.
+On one core, a percentile of noisy data with two decimal places takes about 8 seconds for a million rows with one predictor, 5 for 100,000 with five, and 2 for 5,000 with twenty. Heavy ties can take four times as long. Time is about in proportion to the number of percentiles, plus the crossings that are reported.
+
+Ratios whose denominators differ from row to row, such as speeds, take about 2 seconds for 100,000 rows, and a minute for a million, since exact sums such as `loss` are then very long fractions. A single very long number slows every row while it's in the support.
 
 ## What's proved, checked and tested
 The proofs take the claims of `big` and the standard library as given.
@@ -60,10 +62,11 @@ It's also proved that every call of `fit` ends, however many ties the data has. 
 
 **Proved, for calls that don't panic.**
 - There's a fit for each percentile, in order.
-- Input is refused just when something is wrong with it. The `Problem` carries a percentile or a row that really is at fault, the right count, or the first dependent predictor.
+- Input is refused just when something is wrong with it. The `Problem` carries a percentile that's out of range, a row whose length differs from row 0's, the right count, or the first dependent predictor.
 - The support pins the plane: no other plane passes through all of its observations.
 - `loss` is exactly the fit's lopsided error on your observations.
 - Every crossing is reported once, in order of `row`, `lower` and `higher`, and everything that's reported is a crossing.
+- Two fits are `==` just when their percentiles, coefficients, supports and losses are.
 - `predict` is exactly the intercept plus each predictor times its slope.
 - A `Fraction`'s `add`, `sub`, `mul`, `div` and `compare` are exact, and so are `from_int`, `from_integer`, `from_ratio` and `percent`. `div` and `from_ratio` return none just for a divisor of 0.
 - Every `Fraction` is in lowest terms, and so `==` is true just for equal values. This supposes that `big`'s gcd is right, which is only tested.
@@ -73,5 +76,6 @@ The shares, the zero residuals, `loss` and the crossings are stated of your own 
 **Only tested.**
 - That valid input gets a fit, and not a panic. Fits are compared with a model that tries every plane, which also covers the choice among equally good planes.
 - In particular, that tied data never brings back the same supporting observations. Each pivot on ties is compared with the one on the same data with its ties really broken, and has to make progress there. test/large.stet fits up to 50,000 tied rows.
+- Time and memory. A row's memory doesn't grow with the number of rows, wherever the denominators are, and test/growth.stet limits the time for 40,000 ratios and for 999 percentiles.
 - The wording of each `Problem`, and which one you get when several things are wrong.
 - A `Fraction`'s reading, printing and rounding, and `from_decimal`.
