@@ -1,12 +1,7 @@
 # Notes
 
 ## Open questions about the spec
-- **Is the 90th percentile written 90 or 9/10?** The spec compares a percentile with a share, so it's 9/10. That way a caller who passes 90 is refused, where one who passed 0.9 on the other scale would get a wrong fit with no warning.
-- **Are the 0th and 100th percentiles allowed?** They're refused. Every plane that clears the data has no loss there, so the data wouldn't choose the fit.
-- **Which fit is returned when several are equally good?** The one with the lowest intercept, then the lowest first slope, and so on.
-- **What if the data can't settle the coefficients,** as when one predictor repeats another? The call fails and names the predictor, and doesn't drop it.
-- **Should a crossing away from the observations be reported?** Only the observed rows are checked, as the spec says "rows". So with no crossings reported, `predict` can still put the 10th percentile above the 90th for a trip that's longer than any observed. The alternative is to let the caller pass more rows to check.
-- **Should a number's length be limited?** It isn't. `Fraction.read` takes 0.1 seconds for a decimal of 100,000 digits and 13 for a million, so a program that reads a stranger's text needs its own limit. The alternative is to refuse more than 5,000 digits, as `big` does.
+None.
 
 ## Rules that must always hold
 1. No other plane has a smaller lopsided error than the fit that I get.
@@ -18,8 +13,16 @@
 7. Two of my numbers are `==` just when their values are equal.
 8. My input is refused only if something is wrong with it, and I'm told what.
 9. Two of my fits are `==` just when all that I can read of them is equal.
+10. For any trip at all, a higher percentile's promise is never below a lower one's, and equal percentiles get equal promises.
+11. Of the trips that set the margins, the share that is late for a percentile's promise is at most the rest: a tenth, for the 90th.
 
 ## Other rules
+- A percentile is a share, so the 90th is 9/10, and 90 is refused.
+- The 0th and 100th percentiles are refused.
+- Of several equally good fits, the one returned has the lowest intercept, then the lowest first slope, and so on.
+- If the data can't settle the coefficients, as when one predictor repeats another, the call fails and names the predictor, and doesn't drop it.
+- Crossings are reported only at the observed rows, so `predict` can cross elsewhere with none reported.
+- A number's length isn't limited. `Fraction.read` takes 13 seconds for a million digits, so a program that reads a stranger's text needs its own limit.
 - Where more observations lie on a plane than it has coefficients, the order of the rows decides which are named as its support.
 - A percentile that's given twice gets the same fit twice, and each copy has its own crossings.
 - If several things are wrong with the input, the problem is the first bad percentile, or else no observations, the first uneven row, too few observations or a dependent predictor, in that order.
@@ -27,3 +30,13 @@
 - With no percentiles, the observations are still checked, and the report is empty.
 - With no predictors, a fit is the nearest-rank percentile of the outcomes. With no intercept either, it predicts 0.
 - `Fraction.read` refuses exponents, spaces and thousands separators.
+- A quoter takes a fit's input, has its refusals and its report, and starts with margins of 0 that no trip sets.
+- A percentile's own figure is its prediction plus its margin. Its promise is the largest own figure among the percentiles no higher than it, and is raised if that's strictly above its own.
+- A quote lists the predictors that are strictly outside the range of the fitted observations, and still makes its promises. Recent trips don't widen the ranges.
+- With m recent trips, a margin is the k-th smallest of outcome minus prediction, where k is the percentile times (m + 1), rounded up. The earliest trip with that difference sets it. Setting margins again replaces them.
+- A margin may be negative, and applies without an intercept too. So a promise can be below 0.
+- If k exceeds m for any percentile, the refusal gives the highest percentile and the least number of trips that would do for it, even if that's too large for an Int.
+- A score is of the promises that quoting gives. A trip that exactly meets its promise is on time, and with no trips the error is 0.
+- A trip with the wrong number of predictors is refused, with the number needed. In a list the first such trip is named, and that comes before having too few trips.
+- With no percentiles, a quoter still checks trips and reports ranges, and any number of trips will set its margins.
+- A quote's time doesn't grow with the number of trips. Setting margins and scoring take time about in proportion to trips times percentiles, also for ratios.
