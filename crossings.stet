@@ -2,6 +2,7 @@
 import ./dataset { Observation }
 import ./fitting { Fit }
 import ./fraction { Fraction, is_less }
+import ./ranking { is_rising_order, rises, rising_order }
 import ./ratio
 
 part proofs/ordering
@@ -45,23 +46,6 @@ internal fn find(fits: [Fit], observations: [Observation]) -> List<Crossing> {
   }
 
   crossings
-}
-
-// The numbers' positions, from the least number's to the greatest's. The prover can't follow
-// `sort_with` through a comparison that may panic, so each is put in its place by a binary search.
-fn rising_order(numbers: [Fraction]) -> List<Size> {
-  claim is_rising_order(result, numbers)
-
-  var order = List<Size>()
-  for next, number in numbers {
-    invariant rises(order, numbers) and every each in order { each < next }
-
-    place = order.partition_point(each => numbers[each].compare(number) <= 0)
-    proof insertion_keeps_rising(order, place, next, numbers)
-    order.insert(place, next)
-  }
-
-  order
 }
 
 // The positions of each two fits whose first has the lower percentile and the greater height. This

@@ -28,33 +28,6 @@ spec fn is_reversed(lower: Int, higher: Int, percentiles: [Fraction], heights: [
     and is_less(heights[higher], heights[lower])
 }
 
-// Each position comes once, and none comes after that of a greater number.
-spec fn is_rising_order(order: [Size], numbers: [Fraction]) -> Bool {
-  (every at in 0..numbers.size {
-    any each in order { each == at }
-  }) and rises(order, numbers)
-}
-
-spec fn rises(positions: [Size], numbers: [Fraction]) -> Bool {
-  (every each in positions { each < numbers.size }) and every later, b in positions {
-    every at in 0..later {
-      positions[at] != b and not is_less(numbers[b], numbers[positions[at]])
-    }
-  }
-}
-
-proof fn insertion_keeps_rising(positions: [Size], place: Int, new: Size, numbers: [Fraction]) {
-  require rises(positions, numbers), new < numbers.size, 0 <= place <= positions.size
-  require place == 0 or not is_less(numbers[new], numbers[positions[place - 1]])
-  require place == positions.size or is_less(numbers[new], numbers[positions[place]])
-
-  claim every at in 0..place { not is_less(numbers[new], numbers[positions[at]]) } by {
-    fraction.order_is_linear(numbers[new], numbers[positions[place - 1]], numbers[positions[at]])
-  }
-
-  claim every at in place..positions.size { is_less(numbers[new], numbers[positions[at]]) }
-}
-
 proof fn heights_compare_alike(
   first: Fraction,
   second: Fraction,
