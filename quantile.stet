@@ -8,6 +8,7 @@ import ./dataset { Dataset }
 import ./fitting
 import ./fraction
 import ./promises
+import ./quoter
 import ./ratio
 import ./shift
 import ./whole
@@ -17,7 +18,11 @@ pub type Fit = fitting.Fit
 pub type Fraction = fraction.Fraction
 pub type Observation = dataset.Observation
 pub type Positive = whole.Positive
+pub type Promise = quoter.Promise
+pub type Quote = quoter.Quote
+pub type Quoter = quoter.Quoter
 pub type Ratio = ratio.Ratio  // This is only for claims.
+pub type TripProblem = quoter.TripProblem
 
 // The fits are in the order that their percentiles were given. The crossings are in order of their
 // rows, and a row has one for each pair of fits that cross there.

@@ -1,5 +1,37 @@
-// Puts fractions in order.
+// Puts percentiles in order, and finds the largest figure at or below each one.
 import ./fraction { Fraction, is_less }
+
+// The order of some percentiles, worked out once so that each trip needs only one pass over them.
+internal type Ranking {
+  order: List<Size>,
+  // For each percentile, how many are no higher than it. That counts itself and its repeats.
+  reaches: List<Size>,
+}
+
+internal fn Ranking.new(percentiles: [Fraction]) -> Ranking {
+  order = rising_order(percentiles)
+  var reaches = List<Size>()
+  for own in percentiles {
+    reaches.push(order.partition_point(each => percentiles[each].compare(own) <= 0))
+  }
+
+  Ranking { order, reaches }
+}
+
+// Takes a figure for each percentile. Returns, for each percentile, the position of the largest
+// figure among the percentiles that are no higher than it.
+internal fn Ranking.leaders(self, figures: [Fraction]) -> List<Size> {
+  var so_far = List<Size>()
+  for next in @order {
+    if so_far.last() is some(leader) and figures[leader].compare(figures[next]) > 0 {
+      so_far.push(leader)
+    } else {
+      so_far.push(next)
+    }
+  }
+
+  @reaches.map(reach => so_far[reach - 1])
+}
 
 // The numbers' positions, from the least number's to the greatest's. The prover can't follow
 // `sort_with` through a comparison that may panic, so each is put in its place by a binary search.

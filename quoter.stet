@@ -1,0 +1,62 @@
+// Turns the fits of old trips into promises for new ones.
+import ./dataset { Observation }
+import ./fraction { Fraction }
+import ./quantile { Problem, Report }
+import ./ranking { Ranking }
+
+pub type Quoter {
+  // A report can grow with the observations, so copies of a quoter share theirs.
+  fitted: Frozen<Report>,
+  ranking: Ranking,
+  predictor_count: Size,
+}
+
+// A promise is raised if a lower percentile has put it strictly above its own figure.
+pub data Promise { time: Fraction, is_raised: Bool }
+
+// There's a promise for each percentile, in the order that they were given.
+pub data Quote { promises: List<Promise> }
+
+// Why a quoter can't use the trips that it was given.
+pub type TripProblem =
+  // The trip to be quoted has to have this many predictors.
+  | wrong_predictor_count(Size)
+
+TripProblem is Shown {
+  fn text(self) -> Text {
+    match self {
+      :wrong_predictor_count(needed) => "a trip needs {needed.with_noun("predictor", "predictors")}"
+    }
+  }
+}
+
+// Fits the observations just as `quantile.fit` does, and refuses the same input.
+pub fn Quoter.new(
+  observations: [Observation],
+  percentiles: [Fraction],
+  has_intercept: Bool = true,
+) -> Quoter fails Problem {
+  report = quantile.fit(observations, percentiles, has_intercept)
+  Quoter {
+    fitted: Frozen.of(report),
+    ranking: Ranking(percentiles),
+    predictor_count: observations[0].predictors.size,
+  }
+}
+
+pub fn Quoter.report(self) -> read Report { @fitted.value }
+
+// Makes the promises for one trip. Unlike the fits' predictions, they're never out of order.
+pub fn Quoter.quote(self, predictors: [Fraction]) -> Quote fails TripProblem {
+  if predictors.size != @predictor_count { fail :wrong_predictor_count(@predictor_count) }
+  Quote { promises: @promises(predictors) }
+}
+
+fn Quoter.promises(self, predictors: [Fraction]) -> List<Promise> {
+  figures = @fitted.fits.map(fit => fit.predict(predictors))
+  leaders = @ranking.leaders(figures)
+  List.filled_by(figures.size, at => {
+    time = figures[leaders[at]]
+    Promise { time, is_raised: time.compare(figures[at]) > 0 }
+  })
+}
