@@ -2,20 +2,27 @@
 import ./dataset { Observation }
 import ./fraction { Fraction }
 import ./quantile { Problem, Report }
+import ./ranges { Range }
 import ./ranking { Ranking }
 
 pub type Quoter {
   // A report can grow with the observations, so copies of a quoter share theirs.
   fitted: Frozen<Report>,
   ranking: Ranking,
-  predictor_count: Size,
+  // There's one for each predictor.
+  ranges: List<Range>,
 }
 
 // A promise is raised if a lower percentile has put it strictly above its own figure.
 pub data Promise { time: Fraction, is_raised: Bool }
 
-// There's a promise for each percentile, in the order that they were given.
-pub data Quote { promises: List<Promise> }
+pub data Quote {
+  // There's one for each percentile, in the order that they were given.
+  promises: List<Promise>,
+  // The positions of the predictors that are below or above all of the fitted ones, in rising
+  // order.
+  out_of_range: List<Size>,
+}
 
 // Why a quoter can't use the trips that it was given.
 pub type TripProblem =
@@ -40,7 +47,7 @@ pub fn Quoter.new(
   Quoter {
     fitted: Frozen.of(report),
     ranking: Ranking(percentiles),
-    predictor_count: observations[0].predictors.size,
+    ranges: List.filled_by(observations[0].predictors.size, at => Range(observations, at)),
   }
 }
 
@@ -48,8 +55,8 @@ pub fn Quoter.report(self) -> read Report { @fitted.value }
 
 // Makes the promises for one trip. Unlike the fits' predictions, they're never out of order.
 pub fn Quoter.quote(self, predictors: [Fraction]) -> Quote fails TripProblem {
-  if predictors.size != @predictor_count { fail :wrong_predictor_count(@predictor_count) }
-  Quote { promises: @promises(predictors) }
+  if predictors.size != @ranges.size { fail :wrong_predictor_count(@ranges.size) }
+  Quote { promises: @promises(predictors), out_of_range: ranges.outside(@ranges, predictors) }
 }
 
 fn Quoter.promises(self, predictors: [Fraction]) -> List<Promise> {

@@ -1,5 +1,5 @@
 // A quoter as its user sees it, on examples that were worked by hand.
-import quantile { Quoter }
+import quantile { Quote, Quoter }
 import ../helpers { numbers, observed }
 
 const set_a = "1 9, 2 16, 3 14, 4 18, 5 30, 6 25"
@@ -7,6 +7,14 @@ const set_b = "1 10, 1 14, 1 22, 3 20, 3 22, 3 24"
 
 fn quoter_a() -> Quoter { Quoter(observed(set_a), numbers("0.5 0.9")) }
 fn quoter_b() -> Quoter { Quoter(observed(set_b), numbers("0.9 0.1 0.5 0.9")) }
+
+fn quoter_c() -> Quoter {
+  Quoter(observed("1 0 3, 0 1 5, 2 2 16"), numbers("0.5"), false)
+}
+
+fn out_of_range(quoter: Quoter, predictors: Str) -> List<Size> {
+  quoter.quote(numbers(predictors)).out_of_range
+}
 
 fn promised(quoter: Quoter, predictors: Str) -> List<Text> {
   quoter.quote(numbers(predictors)).promises
@@ -45,4 +53,17 @@ test "where fits cross beyond the observations, the higher percentiles are raise
 test "a trip with the wrong number of predictors isn't quoted" {
   quoter = Quoter(observed(set_a), numbers(each("0.5 0.9", "")))
   expect quoter.quote(numbers(each("", "2 0"))) fails :wrong_predictor_count(1)
+}
+
+test "a predictor is out of range only strictly beyond the fitted ones" {
+  expect out_of_range(quoter_a(), each("1", "3.5", "6")) == []
+  expect out_of_range(quoter_a(), each("0.999", "6.001", "7")) == [0]
+  expect out_of_range(quoter_c(), "0 0") == []
+  expect out_of_range(quoter_c(), "2 3") == [1]
+  expect out_of_range(quoter_c(), "-1 3") == [0, 1]
+}
+
+test "with no percentiles, ranges are still reported" {
+  expect Quoter(observed(set_a), []).quote(numbers("7"))
+    == Quote { promises: [], out_of_range: [0] }
 }
