@@ -7,6 +7,7 @@ import ./crossings
 import ./dataset { Dataset }
 import ./fitting
 import ./fraction
+import ./margins
 import ./promises
 import ./quoter
 import ./ratio
@@ -16,6 +17,7 @@ import ./whole
 pub type Crossing = crossings.Crossing
 pub type Fit = fitting.Fit
 pub type Fraction = fraction.Fraction
+pub type Margin = margins.Margin
 pub type Observation = dataset.Observation
 pub type Positive = whole.Positive
 pub type Promise = quoter.Promise

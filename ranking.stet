@@ -18,6 +18,9 @@ internal fn Ranking.new(percentiles: [Fraction]) -> Ranking {
   Ranking { order, reaches }
 }
 
+// The position of a highest percentile, or none if there are no percentiles.
+internal fn Ranking.highest(self) -> Size? { @order.last() }
+
 // Takes a figure for each percentile. Returns, for each percentile, the position of the largest
 // figure among the percentiles that are no higher than it.
 internal fn Ranking.leaders(self, figures: [Fraction]) -> List<Size> {

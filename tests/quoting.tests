@@ -1,9 +1,11 @@
 // A quoter as its user sees it, on examples that were worked by hand.
-import quantile { Quote, Quoter }
-import ../helpers { numbers, observed }
+import big { Integer }
+import quantile { Margin, Observation, Quote, Quoter, TripProblem }
+import ../helpers { number, numbers, observed }
 
 const set_a = "1 9, 2 16, 3 14, 4 18, 5 30, 6 25"
 const set_b = "1 10, 1 14, 1 22, 3 20, 3 22, 3 24"
+const recent = "1 10, 2 13, 3 20, 4 19, 5 24, 6 25, 2 18, 4 27, 1 11"
 
 fn quoter_a() -> Quoter { Quoter(observed(set_a), numbers("0.5 0.9")) }
 fn quoter_b() -> Quoter { Quoter(observed(set_b), numbers("0.9 0.1 0.5 0.9")) }
@@ -66,4 +68,84 @@ test "a predictor is out of range only strictly beyond the fitted ones" {
 test "with no percentiles, ranges are still reported" {
   expect Quoter(observed(set_a), []).quote(numbers("7"))
     == Quote { promises: [], out_of_range: [0] }
+}
+
+fn margin(amount: Str, trip: Size?) -> Margin { Margin { amount: number(amount), trip } }
+
+test "recent trips set the margins of a new quoter, and the old one is unchanged" {
+  before = quoter_a()
+  after = before.with_margins(observed(recent))
+  expect after.margins == [margin("2", 8), margin("2", 6)]
+  expect promised(after, "4") == ["103/5", "82/3"]
+  expect after.report() == before.report()
+  expect before.margins == [margin("0", none), margin("0", none)]
+  expect promised(before, "6") == ["25", "104/3"]
+}
+
+test "setting margins again replaces them, and the earliest of tied trips sets each" {
+  quoter =
+    quoter_a().with_margins(observed(recent)).with_margins(List.filled(9, observed("4 17")[0]))
+  expect quoter.margins == [margin("-8/5", 0), margin("-25/3", 0)]
+  expect promised(quoter, "4") == ["17", "17"]
+  expect promised(quoter, "1") == ["37/5", "37/5 raised"]
+}
+
+test "a margin applies without an intercept" {
+  quoter = quoter_c().with_margins(observed("1 1 25/3"))
+  expect quoter.report().fits[0].slopes == numbers("3 5")
+  expect quoter.margins == [margin("1/3", 0)]
+  expect promised(quoter, "0 0") == ["1/3"]
+  expect promised(quoter, "2 3") == ["64/3"]
+  expect promised(quoter, "-1 3") == ["37/3"]
+}
+
+test "recent trips don't widen the ranges" {
+  quoter = quoter_c().with_margins(observed("-5 -5 0, 9 9 70"))
+  expect out_of_range(quoter, "-1 3") == [0, 1]
+}
+
+fn refusal(quoter: Quoter, trips: [Observation]) -> TripProblem? {
+  _ = quoter.with_margins(trips) catch problem { return problem }
+  none
+}
+
+test "too few trips are refused for the highest percentile" {
+  trips = observed(recent)[..each(0..=8)]
+  expect refusal(each(quoter_a(), quoter_b()), trips)
+    == :too_few_trips(number("0.9"), Integer.from_int(9))
+}
+
+test "the number of trips that's asked for is the least that will do" {
+  percent = each(1..=99)
+  quoter = Quoter(observed("1"), numbers("{percent}/100"))
+  var least = 0
+  while (percent * (least + 1)).ceil_div(100) > least { least += 1 }
+  trips = List.filled(least, observed("5")[0])
+  expect refusal(quoter, trips) is none
+  expect refusal(quoter, trips[1..])
+    == :too_few_trips(number("{percent}/100"), Integer.from_int(least))
+}
+
+test "a percentile can need more trips than an Int could count" {
+  nines = "9".repeat(40)
+  percentile = number("0.{nines}")
+  expect refusal(Quoter(observed(set_a), [percentile]), observed(recent))
+    == :too_few_trips(percentile, number(nines).numerator)
+}
+
+test "the first uneven trip is refused, even if there are too few" {
+  quoter = Quoter(observed(set_a), numbers(each("0.5 0.9", "")))
+  expect quoter.with_margins(observed("1 10, 2 0 13")) fails :uneven_trip(1, 1)
+  expect quoter.with_margins(observed("10, 2 0 13, 1 10")) fails :uneven_trip(0, 1)
+}
+
+test "with no percentiles, any number of trips will do" {
+  expect Quoter(observed(set_a), []).with_margins(observed(recent)[..each(0, 1)]).margins == []
+}
+
+test "a refusal says what's needed" {
+  expect "{TripProblem.wrong_predictor_count(2)}" == "a trip needs 2 predictors"
+  expect "{TripProblem.uneven_trip(3, 1)}" == "trip 3 should have 1 predictor"
+  expect "{TripProblem.too_few_trips(number("0.9"), Integer.from_int(9))}"
+    == "there are too few trips to set margins: the percentile 9/10 needs 9"
 }
