@@ -68,7 +68,19 @@ internal fn in_lowest_terms(numerator: Integer, denominator: Integer) -> Fractio
   claim result.numerator.value() * denominator.value()
     == numerator.value() * result.denominator.value()
 
-  gcd = whole.gcd(numerator, denominator)
+  reduced_by(numerator, denominator, whole.gcd(numerator, denominator))
+}
+
+// This is for a caller that has its own way to find the gcd.
+internal fn reduced_by(numerator: Integer, denominator: Integer, gcd: Integer) -> Fraction {
+  require not denominator.is_zero()
+  proved require if whole.is_gcd_right() {
+    gcd.value() == whole.euclid(numerator.magnitude.value(), denominator.magnitude.value())
+  }
+
+  claim result.numerator.value() * denominator.value()
+    == numerator.value() * result.denominator.value()
+
   spec common = gcd.value()
   factor = if denominator.negative { gcd.neg() } else { gcd }
   top = whole.divide_exactly(numerator, factor)
