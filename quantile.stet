@@ -11,6 +11,7 @@ import ./margins
 import ./promises
 import ./quoter
 import ./ratio
+import ./scoring
 import ./shift
 import ./whole
 
@@ -24,6 +25,7 @@ pub type Promise = quoter.Promise
 pub type Quote = quoter.Quote
 pub type Quoter = quoter.Quoter
 pub type Ratio = ratio.Ratio  // This is only for claims.
+pub type Score = scoring.Score
 pub type TripProblem = quoter.TripProblem
 
 // The fits are in the order that their percentiles were given. The crossings are in order of their

@@ -6,6 +6,7 @@ import ./margins { Margin }
 import ./quantile { Problem, Report }
 import ./ranges { Range }
 import ./ranking { Ranking }
+import ./scoring { Score, Tally }
 
 pub type Quoter {
   // There's one for each percentile, in the order that they were given.
@@ -85,6 +86,17 @@ pub fn Quoter.with_margins(self, trips: [Observation]) -> Quoter fails TripProbl
   }
 
   Quoter { ..self, margins: @fitted.fits.map(fit => margins.find(fit, trips)) }
+}
+
+// Scores the promises that `quote` gives these trips, for each percentile in the order given.
+pub fn Quoter.score(self, trips: [Observation]) -> List<Score> fails TripProblem {
+  @check_trips(trips)
+  var tallies = @fitted.fits.map(fit => Tally(fit.percentile))
+  for trip in trips {
+    for at, promise in @promises(trip.predictors) { tallies[at].add(trip.outcome, promise.time) }
+  }
+
+  tallies.map(tally => tally.score())
 }
 
 fn Quoter.check_trips(self, trips: [Observation]) fails TripProblem {

@@ -1,6 +1,6 @@
 // A quoter as its user sees it, on examples that were worked by hand.
 import big { Integer }
-import quantile { Margin, Observation, Quote, Quoter, TripProblem }
+import quantile { Margin, Observation, Quote, Quoter, Score, TripProblem }
 import ../helpers { number, numbers, observed }
 
 const set_a = "1 9, 2 16, 3 14, 4 18, 5 30, 6 25"
@@ -148,4 +148,34 @@ test "a refusal says what's needed" {
   expect "{TripProblem.uneven_trip(3, 1)}" == "trip 3 should have 1 predictor"
   expect "{TripProblem.too_few_trips(number("0.9"), Integer.from_int(9))}"
     == "there are too few trips to set margins: the percentile 9/10 needs 9"
+}
+
+fn score(on_time: Size, late: [Size], loss: Str) -> Score {
+  Score { on_time, late, loss: number(loss) }
+}
+
+test "a score is of the raised promises, and meeting one exactly is on time" {
+  expect quoter_b().score(observed("5 30, 5 31, 2 19")) == [
+    score(2, [1], "13/10"),
+    score(1, [1, 2], "1/2"),
+    score(1, [1, 2], "1"),
+    score(2, [1], "13/10"),
+  ]
+}
+
+test "a score counts the margins" {
+  trips = observed(recent)
+  expect quoter_a().with_margins(trips).score(trips)
+    == [score(5, [2, 4, 6, 7], "47/5"), score(9, [], "25/6")]
+}
+
+test "with no trips, none is on time or late" {
+  expect quoter_a().score([]) == [score(0, [], "0"), score(0, [], "0")]
+}
+
+test "uneven trips aren't scored, even with no percentiles" {
+  expect quoter_a().score(observed("1 10, 2 0 13")) fails :uneven_trip(1, 1)
+  quoter = Quoter(observed(set_a), [])
+  expect quoter.score(observed("2 0 13")) fails :uneven_trip(0, 1)
+  expect quoter.score(observed(recent)) == []
 }
