@@ -33,6 +33,10 @@ pub proof fn spelling_is_ignored(a: Ratio, other_a: Ratio, b: Ratio, other_b: Ra
   claim a.times(b).same_as(other_a.times(other_b))
 }
 
+pub proof fn grouping_is_ignored(a: Ratio, b: Ratio, c: Ratio) {
+  claim a.plus(b).plus(c) == a.plus(b.plus(c))
+}
+
 // Where both numbers can be written over one bottom, so can their sum and their difference.
 pub proof fn tops_add(a: Ratio, other_a: Ratio, b: Ratio, other_b: Ratio) {
   require a.same_as(other_a), b.same_as(other_b), other_a.bottom == other_b.bottom

@@ -5,6 +5,7 @@
 import big { Integer }
 import ./fraction { Fraction }
 import ./product { Product }
+import ./ratio { Ratio }
 
 // Each batch is reduced as it's added up, which keeps one copy of a denominator that its terms
 // share.
@@ -16,12 +17,27 @@ internal type Total { batches: List<Fraction>, latest: Fraction, latest_count: S
 type Unreduced { numerator: Integer, denominator: Product }
 
 internal fn Total.new() -> Total {
+  claim result.value().same_as(Ratio.of(0))
+
   Total { batches: [], latest: Fraction.from_int(0), latest_count: 0 }
 }
 
 internal fn Total.add(edit self, take term: Fraction) {
+  claim @value().same_as((old self).value().plus(term.value()))
+
   if @latest_count < batch_size {
+    spec before = @latest.value()
     @latest = @latest.add(term)
+    proof {
+      ratio.spelling_is_ignored(
+        sum_of(@batches),
+        sum_of(@batches),
+        @latest.value(),
+        before.plus(term.value()),
+      )
+      ratio.grouping_is_ignored(sum_of(@batches), before, term.value())
+    }
+
     @latest_count += 1
   } else {
     @batches.push(replace(edit @latest, term))
@@ -30,12 +46,17 @@ internal fn Total.add(edit self, take term: Fraction) {
 }
 
 internal fn Total.sum(self) -> Fraction {
+  claim result.value().same_as(@value())
+
   all = add_by_halves(@batches + [@latest])
   fraction.reduced_by(all.numerator, all.denominator.value, all.denominator.gcd(all.numerator))
 }
 
 fn add_by_halves(terms: [Fraction]) -> Unreduced {
   require not terms.is_empty()
+  decreases terms.size
+
+  claim result.value() == sum_of(terms)
 
   if terms is [only] {
     return Unreduced { numerator: only.numerator, denominator: Product.of(only.denominator) }
@@ -44,7 +65,35 @@ fn add_by_halves(terms: [Fraction]) -> Unreduced {
   middle = terms.size / 2
   first = add_by_halves(terms[..middle])
   second = add_by_halves(terms[middle..])
+  proof sums_join(terms, middle)
   early = first.numerator.mul(second.denominator.value)
   late = second.numerator.mul(first.denominator.value)
   Unreduced { numerator: early.add(late), denominator: first.denominator.times(second.denominator) }
+}
+
+internal spec fn Total.value(self) -> Ratio { sum_of(@batches).plus(@latest.value()) }
+
+spec fn Unreduced.value(self) -> Ratio {
+  Ratio { top: @numerator.value(), bottom: @denominator.value.value() }
+}
+
+spec fn sum_of(terms: [Fraction]) -> Ratio {
+  last = terms.last() else return Ratio.of(0)
+  sum_of(terms[..terms.size - 1]).plus(last.value())
+}
+
+proof fn sums_join(terms: [Fraction], middle: Int) {
+  require 0 <= middle <= terms.size
+
+  claim sum_of(terms) == sum_of(terms[..middle]).plus(sum_of(terms[middle..]))
+
+  if middle < terms.size {
+    last = terms.size - 1
+    sums_join(terms[..last], middle)
+    ratio.grouping_is_ignored(
+      sum_of(terms[..middle]),
+      sum_of(terms[middle..last]),
+      terms[last].value(),
+    )
+  }
 }

@@ -1,7 +1,7 @@
 // Why dividing by the greatest common divisor leaves just one way to write each number.
 part of fraction
 
-proof fn gcd_scales(a: Int, b: Int, factor: Int) {
+internal proof fn gcd_scales(a: Int, b: Int, factor: Int) {
   require a >= 0, b >= 0, factor > 0
   decreases b
 
