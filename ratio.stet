@@ -18,6 +18,21 @@ pub spec fn Ratio.times(self, other: Ratio) -> Ratio {
 
 pub spec fn Ratio.same_as(self, other: Ratio) -> Bool { @top * other.bottom == other.top * @bottom }
 
+pub spec fn Ratio.is_below(self, other: Ratio) -> Bool { @top * other.bottom < other.top * @bottom }
+
+pub proof fn order_is_linear(a: Ratio, b: Ratio, c: Ratio) {
+  claim if a.is_below(c) { a.is_below(b) or b.is_below(c) }
+}
+
+pub proof fn order_ignores_spelling(a: Ratio, other_a: Ratio, b: Ratio, other_b: Ratio) {
+  require a.same_as(other_a), b.same_as(other_b)
+
+  claim a.is_below(b) == other_a.is_below(other_b) and b.is_below(a) == other_b.is_below(other_a)
+
+  spelling_is_ignored(a, other_a, b, other_b)
+  signs_agree(a.minus(b), other_a.minus(other_b))
+}
+
 pub proof fn sameness_carries(a: Ratio, b: Ratio, c: Ratio) {
   require a.same_as(b), b.same_as(c)
 

@@ -1,0 +1,61 @@
+// Why one pass in order of the percentiles finds the same promises as a search of them all.
+part of quoter
+
+proof fn search_finds_largest(quoter: Quoter, count: Int, at: Int, predictors: [Fraction]) {
+  require 0 <= count <= quoter.margins.size, 0 <= at < quoter.margins.size
+  decreases count
+
+  spec best = quoter.largest_of_first(count, at, predictors)
+
+  claim 0 <= best < quoter.margins.size
+    and not is_less(quoter.percentile(at), quoter.percentile(best))
+  claim every other in 0..count {
+    is_less(quoter.percentile(at), quoter.percentile(other))
+      or not quoter.own_figure(best, predictors).is_below(quoter.own_figure(other, predictors))
+  }
+
+  if count > 0 {
+    search_finds_largest(quoter, count - 1, at, predictors)
+    before = quoter.own_figure(quoter.largest_of_first(count - 1, at, predictors), predictors)
+    now = quoter.own_figure(best, predictors)
+    prove not now.is_below(before)
+    prove every other in 0..count {
+      if now.is_below(quoter.own_figure(other, predictors)) {
+        before.is_below(quoter.own_figure(other, predictors))
+      }
+    } by {
+      ratio.order_is_linear(now, before, quoter.own_figure(other, predictors))
+    }
+  }
+}
+
+proof fn leader_is_promised(
+  quoter: Quoter,
+  leader: Int,
+  at: Int,
+  figures: [Fraction],
+  predictors: [Fraction],
+) {
+  require quoter.ranking.leads(leader, at, figures)
+  require every each, figure in figures {
+    figure.value().same_as(quoter.own_figure(each, predictors))
+  }
+
+  claim figures[leader].value().same_as(quoter.promised(at, predictors))
+  claim is_less(figures[at], figures[leader])
+    == quoter.own_figure(at, predictors).is_below(figures[leader].value())
+
+  search_finds_largest(quoter, quoter.margins.size, at, predictors)
+  best = quoter.largest_of_first(quoter.margins.size, at, predictors)
+  (time, promised) = (figures[leader].value(), quoter.promised(at, predictors))
+  ratio.order_ignores_spelling(
+    time,
+    quoter.own_figure(leader, predictors),
+    figures[best].value(),
+    promised,
+  )
+  prove not time.is_below(figures[best].value())
+  prove not promised.is_below(quoter.own_figure(leader, predictors))
+  ratio.sameness_carries(time, figures[best].value(), promised)
+  ratio.order_ignores_spelling(figures[at].value(), quoter.own_figure(at, predictors), time, time)
+}
