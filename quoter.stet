@@ -62,6 +62,20 @@ pub fn Quoter.new(
   percentiles: [Fraction],
   has_intercept: Bool = true,
 ) -> Quoter fails Problem {
+  claim if quantile.fit(observations, percentiles, has_intercept) returns fitted {
+    succeeds and result.report() == fitted
+  }
+
+  claim if succeeds {
+    every margin in result.margins { margin.amount.numerator.value() == 0 and margin.trip is none }
+  }
+
+  claim if succeeds {
+    observations.size > 0
+      and result.ranges.size == observations[0].predictors.size
+      and every at, range in result.ranges { range.is_of(observations, at) }
+  }
+
   report = quantile.fit(observations, percentiles, has_intercept)
   Quoter {
     margins: List.filled(percentiles.size, Margin { amount: Fraction.from_int(0), trip: none }),
@@ -78,6 +92,7 @@ pub fn Quoter.quote(self, predictors: [Fraction]) -> Quote fails TripProblem {
   claim fails == (predictors.size != @ranges.size)
   claim if fails TripProblem(problem) { problem == :wrong_predictor_count(@ranges.size) }
   claim if succeeds { @are_promises(result.promises, predictors) }
+  claim if succeeds { ranges.are_outside(result.out_of_range, @ranges, predictors) }
 
   // A higher percentile's promise is never below a lower one's, and equal ones get equal promises.
   claim if succeeds { @are_in_order(result.promises) }
