@@ -9,7 +9,7 @@ import ./whole
 part proofs/scaling
 
 // How far the outcome is above the fit. Its sign is that of its `top`.
-spec fn residual(fit: Fit, observation: Observation) -> Ratio {
+internal spec fn residual(fit: Fit, observation: Observation) -> Ratio {
   observation.outcome.value().minus(fit.height(observation.predictors))
 }
 

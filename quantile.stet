@@ -170,7 +170,7 @@ spec fn is_flaw(
   }
 }
 
-spec fn is_share(number: Fraction) -> Bool {
+internal spec fn is_share(number: Fraction) -> Bool {
   0 < number.numerator.value() < number.denominator.value()
 }
 

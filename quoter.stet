@@ -3,13 +3,14 @@ import big { Integer }
 import ./dataset { Observation }
 import ./fraction { Fraction, is_less }
 import ./margins { Margin }
-import ./quantile { Problem, Report }
+import ./promises { residual }
+import ./quantile { Problem, Report, is_share }
 import ./ranges { Range }
 import ./ranking { Ranking }
 import ./ratio { Ratio }
 import ./scoring { Score, Tally }
 
-part proofs/raising
+part proofs/lateness, proofs/raising
 
 pub type Quoter {
   // There's one for each percentile, in the order that they were given.
@@ -21,7 +22,9 @@ pub type Quoter {
   ranges: List<Range>,
 }
   claim @margins.size == @fitted.fits.size == @ranking.percentiles.size
-  claim every at, fit in @fitted.fits { fit.percentile == @ranking.percentiles[at] }
+  claim every at, fit in @fitted.fits {
+    fit.percentile == @ranking.percentiles[at] and is_share(fit.percentile)
+  }
 
 // A percentile's own figure is its fit's prediction plus its margin. Its promise is the largest own
 // figure among the percentiles that are no higher, and is raised if that's strictly above its own.
@@ -105,14 +108,44 @@ pub fn Quoter.quote(self, predictors: [Fraction]) -> Quote fails TripProblem {
 // be recent trips that weren't fitted, since a fit is closer to its own observations than to new
 // ones.
 pub fn Quoter.with_margins(self, trips: [Observation]) -> Quoter fails TripProblem {
+  claim if succeeds {
+    identical(result, Quoter { ..self, margins: result.margins })
+  }
+
+  claim if succeeds {
+    every at, margin in result.margins { margin.is_set_by(trips, @fitted.fits[at]) }
+  }
+
+  // The share of these trips that's late for a promise is at most the rest.
+  claim if succeeds {
+    every at in 0..@margins.size { result.is_seldom_late(at, trips) }
+  }
+
+  claim succeeds == (@are_even(trips) and @are_enough(trips.size))
+  claim if fails TripProblem(problem) {
+    if @are_even(trips) { @names_shortage(problem) } else { @names_first_uneven(problem, trips) }
+  }
+
   @check_trips(trips)
   if @ranking.highest() is some(at) {
     percentile = @fitted.fits[at].percentile
     needed = margins.trips_needed(percentile)
+    prove every other in 0..@margins.size {
+      margins.exact_rank(@percentile(other), trips.size)
+        <= margins.exact_rank(percentile, trips.size)
+    } by {
+      margins.rank_rises(@percentile(other), percentile, trips.size)
+    }
+
     if Integer.from_int(trips.size).compare(needed) < 0 { fail :too_few_trips(percentile, needed) }
   }
 
-  Quoter { ..self, margins: @fitted.fits.map(fit => margins.find(fit, trips)) }
+  adjusted = Quoter { ..self, margins: @fitted.fits.map(fit => margins.find(fit, trips)) }
+  prove every at in 0..@margins.size { adjusted.is_seldom_late(at, trips) } by {
+    margin_keeps_share(adjusted, at, trips)
+  }
+
+  adjusted
 }
 
 // Scores the promises that `quote` gives these trips, for each percentile in the order given.
@@ -127,6 +160,9 @@ pub fn Quoter.score(self, trips: [Observation]) -> List<Score> fails TripProblem
 }
 
 fn Quoter.check_trips(self, trips: [Observation]) fails TripProblem {
+  claim succeeds == @are_even(trips)
+  claim if fails TripProblem(problem) { @names_first_uneven(problem, trips) }
+
   if trips.find_where(trip => trip.predictors.size != @ranges.size) is some(at) {
     fail :uneven_trip(at, @ranges.size)
   }
@@ -228,4 +264,41 @@ spec fn Quoter.are_in_order(self, promises: [Promise]) -> Bool {
       }
     }
   }
+}
+
+spec fn Quoter.is_late(self, at: Int, trip: Observation) -> Bool {
+  @promised(at, trip.predictors).is_below(trip.outcome.value())
+}
+
+spec fn Quoter.count_late(self, at: Int, trips: [Observation]) -> Int {
+  trips.count(trip => @is_late(at, trip))
+}
+
+spec fn Quoter.is_seldom_late(self, at: Int, trips: [Observation]) -> Bool {
+  if not (0 <= at < @margins.size) { return false }
+  share = @percentile(at).value()
+  @count_late(at, trips) * share.bottom <= (share.bottom - share.top) * trips.size
+}
+
+spec fn Quoter.are_even(self, trips: [Observation]) -> Bool {
+  every trip in trips { trip.predictors.size == @ranges.size }
+}
+
+spec fn Quoter.are_enough(self, count: Int) -> Bool {
+  every fit in @fitted.fits { margins.exact_rank(fit.percentile, count) <= count }
+}
+
+spec fn Quoter.names_first_uneven(self, problem: TripProblem, trips: [Observation]) -> Bool {
+  problem is :uneven_trip(at, needed)
+    and needed == @ranges.size
+    and at < trips.size
+    and trips[at].predictors.size != needed
+    and @are_even(trips[..at])
+}
+
+spec fn Quoter.names_shortage(self, problem: TripProblem) -> Bool {
+  problem is :too_few_trips(highest, needed)
+    and (any fit in @fitted.fits { fit.percentile == highest })
+    and (every fit in @fitted.fits { not is_less(highest, fit.percentile) })
+    and margins.is_fewest(needed.value(), highest)
 }

@@ -1,0 +1,34 @@
+// Why few of the trips that set a margin are late. A promise is never below its own figure, so a
+// late trip's difference is above the margin, and the margin's rank leaves few of those.
+part of quoter
+
+proof fn late_trips_exceed_margin(quoter: Quoter, at: Int, trips: [Observation]) {
+  require 0 <= at < quoter.margins.size
+  decreases trips.size
+
+  spec fit = quoter.fitted.fits[at]
+  spec amount = quoter.margins[at].amount.value()
+
+  claim quoter.count_late(at, trips) <= margins.count_above(amount, fit, trips)
+
+  if trips.last() is some(trip) {
+    late_trips_exceed_margin(quoter, at, trips[..trips.size - 1])
+    own = quoter.own_figure(at, trip.predictors)
+    search_finds_largest(quoter, quoter.margins.size, at, trip.predictors)
+    prove not quoter.promised(at, trip.predictors).is_below(own)
+    ratio.order_is_linear(quoter.promised(at, trip.predictors), own, trip.outcome.value())
+    prove own.is_below(trip.outcome.value()) == amount.is_below(residual(fit, trip))
+  }
+}
+
+proof fn margin_keeps_share(quoter: Quoter, at: Int, trips: [Observation]) {
+  require 0 <= at < quoter.margins.size, quoter.margins[at].is_set_by(trips, quoter.fitted.fits[at])
+
+  claim quoter.is_seldom_late(at, trips)
+
+  late_trips_exceed_margin(quoter, at, trips)
+  share = quoter.percentile(at).value()
+  rank = margins.exact_rank(quoter.percentile(at), trips.size)
+  prove rank * share.bottom >= share.top * trips.size
+  prove quoter.count_late(at, trips) <= trips.size - rank
+}
