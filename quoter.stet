@@ -10,7 +10,7 @@ import ./ranking { Ranking }
 import ./ratio { Ratio }
 import ./scoring { Score, Tally }
 
-part proofs/lateness, proofs/raising
+part proofs/lateness, proofs/raising, proofs/tallies
 
 pub type Quoter {
   // There's one for each percentile, in the order that they were given.
@@ -150,13 +150,35 @@ pub fn Quoter.with_margins(self, trips: [Observation]) -> Quoter fails TripProbl
 
 // Scores the promises that `quote` gives these trips, for each percentile in the order given.
 pub fn Quoter.score(self, trips: [Observation]) -> List<Score> fails TripProblem {
-  @check_trips(trips)
-  var tallies = @fitted.fits.map(fit => Tally(fit.percentile))
-  for trip in trips {
-    for at, promise in @promises(trip.predictors) { tallies[at].add(trip.outcome, promise.time) }
+  claim succeeds == @are_even(trips)
+  claim if fails TripProblem(problem) { @names_first_uneven(problem, trips) }
+  claim if succeeds {
+    result.size == @margins.size and every at, score in result { @is_score(score, at, trips) }
   }
 
-  tallies.map(tally => tally.score())
+  @check_trips(trips)
+  var tallies = @fitted.fits.map(fit => Tally(fit.percentile))
+  for done, trip in trips {
+    invariant tallies.size == @margins.size
+    invariant every at, tally in tallies { @is_tally(tally, at, trips[..done]) }
+
+    for at, promise in @promises(trip.predictors) {
+      invariant tallies.size == @margins.size
+      invariant every each in 0..at { @is_tally(tallies[each], each, trips[..done + 1]) }
+      invariant every each in at..tallies.size { @is_tally(tallies[each], each, trips[..done]) }
+
+      spec before = tallies[at]
+      tallies[at].add(trip.outcome, promise.time)
+      proof tally_advances(self, before, tallies[at], at, trips[..done + 1], promise.time)
+    }
+  }
+
+  scores = tallies.map(tally => tally.score())
+  prove every at, score in scores { @is_score(score, at, trips) } by {
+    ratio.sameness_carries(score.loss.value(), tallies[at].loss.value(), @total_error(at, trips))
+  }
+
+  scores
 }
 
 fn Quoter.check_trips(self, trips: [Observation]) fails TripProblem {
@@ -278,6 +300,30 @@ spec fn Quoter.is_seldom_late(self, at: Int, trips: [Observation]) -> Bool {
   if not (0 <= at < @margins.size) { return false }
   share = @percentile(at).value()
   @count_late(at, trips) * share.bottom <= (share.bottom - share.top) * trips.size
+}
+
+spec fn Quoter.is_score(self, score: Score, at: Int, trips: [Observation]) -> Bool {
+  score.on_time == trips.size - @count_late(at, trips)
+    and @are_late(score.late, at, trips)
+    and score.loss.value().same_as(@total_error(at, trips))
+}
+
+// The positions are just those of the late trips, in rising order.
+spec fn Quoter.are_late(self, positions: [Size], at: Int, trips: [Observation]) -> Bool {
+  (every each in positions { each < trips.size and @is_late(at, trips[each]) })
+    and (every position, trip in trips {
+      if @is_late(at, trip) {
+        any each in positions { each == position }
+      }
+    })
+    and every later in 1..positions.size { positions[later - 1] < positions[later] }
+}
+
+spec fn Quoter.total_error(self, at: Int, trips: [Observation]) -> Ratio {
+  if trips.size == 0 or not (0 <= at < @margins.size) { return Ratio.of(0) }
+  last = trips[trips.size - 1]
+  miss = last.outcome.value().minus(@promised(at, last.predictors))
+  @total_error(at, trips[..trips.size - 1]).plus(scoring.lopsided(miss, @percentile(at)))
 }
 
 spec fn Quoter.are_even(self, trips: [Observation]) -> Bool {

@@ -48,6 +48,15 @@ pub proof fn spelling_is_ignored(a: Ratio, other_a: Ratio, b: Ratio, other_b: Ra
   claim a.times(b).same_as(other_a.times(other_b))
 }
 
+pub proof fn sum_carries(sum: Ratio, a: Ratio, other_a: Ratio, b: Ratio, other_b: Ratio) {
+  require sum.same_as(a.plus(b)), a.same_as(other_a), b.same_as(other_b)
+
+  claim sum.same_as(other_a.plus(other_b))
+
+  spelling_is_ignored(a, other_a, b, other_b)
+  sameness_carries(sum, a.plus(b), other_a.plus(other_b))
+}
+
 pub proof fn grouping_is_ignored(a: Ratio, b: Ratio, c: Ratio) {
   claim a.plus(b).plus(c) == a.plus(b.plus(c))
 }
