@@ -30,13 +30,6 @@ None.
 - With no percentiles, the observations are still checked, and the report is empty.
 - With no predictors, a fit is the nearest-rank percentile of the outcomes. With no intercept either, it predicts 0.
 - `Fraction.read` refuses exponents, spaces and thousands separators.
-- A quoter takes a fit's input, has its refusals and its report, and starts with margins of 0 that no trip sets.
-- A percentile's own figure is its prediction plus its margin. Its promise is the largest own figure among the percentiles no higher than it, and is raised if that's strictly above its own.
-- A quote lists the predictors that are strictly outside the range of the fitted observations, and still makes its promises. Recent trips don't widen the ranges.
-- With m recent trips, a margin is the k-th smallest of outcome minus prediction, where k is the percentile times (m + 1), rounded up. The earliest trip with that difference sets it. Setting margins again replaces them.
 - A margin may be negative, and applies without an intercept too. So a promise can be below 0.
-- If k exceeds m for any percentile, the refusal gives the highest percentile and the least number of trips that would do for it, even if that's too large for an Int.
-- A score is of the promises that quoting gives. A trip that exactly meets its promise is on time, and with no trips the error is 0.
-- A trip with the wrong number of predictors is refused, with the number needed. In a list the first such trip is named, and that comes before having too few trips.
+- Scoring no trips gives none on time, none late and an error of 0.
 - With no percentiles, a quoter still checks trips and reports ranges, and any number of trips will set its margins.
-- A quote's time doesn't grow with the number of trips. Setting margins and scoring take time about in proportion to trips times percentiles, also for ratios.

@@ -1,6 +1,6 @@
 # quantile
 
-A Stet package that fits linear models to chosen percentiles of an outcome, such as the slow end of trip times. Its arithmetic is exact. It returns each fit's coefficients, the observations that pin it, and the rows where two fits cross.
+A Stet package that fits linear models to chosen percentiles of an outcome, such as the slow end of trip times. Its arithmetic is exact. It returns each fit's coefficients, the observations that pin it, and the rows where two fits cross. A quoter turns those fits into promises for new trips.
 
 Add it to a program with `stet add DIR stats/quantile`, where DIR is this folder.
 
@@ -45,10 +45,62 @@ If several planes are equally good, you get the one with the lowest intercept, t
 
 A `Fraction` is an exact number of any size. Make one with `from_int`, `from_integer`, `from_decimal`, `from_ratio`, `percent` or `read`, which takes text such as `12`, `-0.75` or `2/3`. It has `add`, `sub`, `mul`, `div`, `compare` and `==`, and prints as a ratio. Only `to_fixed` and `to_float` round.
 
+## Promises for new trips
+A fit describes old trips. On a new one, two fits can be out of order, and all of them are too hopeful if trips have grown slower. A `Quoter` corrects both. Here is the whole job, with `trip` as above:
+
+```stet
+import stats/quantile { Fraction, Observation, Quoter }
+
+fn main() {
+  // Fit.
+  past = [trip(1, 9), trip(2, 16), trip(3, 14), trip(4, 18), trip(5, 30), trip(6, 25)]
+  fitted = Quoter(past, [Fraction.percent(50), Fraction.percent(90)])
+
+  // Set margins, by recent trips that weren't fitted.
+  recent = [
+    trip(1, 10), trip(2, 13), trip(3, 20), trip(4, 19), trip(5, 24),
+    trip(6, 25), trip(2, 18), trip(4, 27), trip(1, 11),
+  ]
+  quoter = fitted.with_margins(recent)
+  Console.print("add {quoter.margins[1].amount} minutes")  // add 2 minutes
+
+  // Quote.
+  quote = quoter.quote([Fraction.from_int(7)])
+  minutes = quote.promises[1].time
+  Console.print("promise {minutes.to_fixed(0, :ceiling)} minutes")  // promise 42 minutes
+  Console.print("out of range: {quote.out_of_range}")  // out of range: [0]
+
+  // Score.
+  slow = quoter.score([trip(2, 15), trip(3, 25), trip(5, 28)])[1]
+  Console.print("{slow.on_time} on time, late: {slow.late}")  // 2 on time, late: [1]
+}
+```
+
+**The recent trips should be ones that weren't fitted.** A fit lies closer to its own observations than to new trips, so margins that are set by those come out too hopeful.
+
+`Quoter(observations, percentiles, has_intercept = true)` takes what `fit` takes, and fails with the same `Problem`. Margins, promises and scores come one for each percentile, in the order that you gave them.
+
+| Name | What it is |
+|-|-|
+| `quoter.report()` | The `Report` that `fit` gives |
+| `quoter.margins` | Each `Margin { amount, trip }`, where `trip` is the position of the earliest recent trip with that difference. They start as 0 and none |
+| `quoter.with_margins(trips)` | A new quoter with the same fits and ranges, whose margins replace any earlier ones. With m trips, a margin is the k-th smallest of outcome minus prediction, where k is the percentile times (m + 1), rounded up |
+| `quoter.quote(predictors)` | A `Quote { promises, out_of_range }` |
+| `quote.promises` | Each `Promise { time, is_raised }`. A percentile's own figure is its prediction plus its margin. `time` is the largest own figure among the percentiles no higher than it, and is raised if it's strictly above its own |
+| `quote.out_of_range` | The positions, in rising order, of the predictors that are strictly below the least or above the greatest in the fitted observations. Such a trip is still quoted |
+| `quoter.score(trips)` | Each `Score { on_time, late, loss }` of the promises that `quote` gives: how many trips were on time, the positions of the late ones in rising order, and the lopsided error. A trip that exactly meets its promise is on time |
+
+`quote`, `with_margins` and `score` fail with a `TripProblem`:
+- `:wrong_predictor_count(needed)`, if the trip to be quoted has the wrong number of predictors.
+- `:uneven_trip(position, needed)`, for the first such trip in a list.
+- Otherwise `:too_few_trips(percentile, needed)`, if k exceeds m for any percentile. It gives the highest percentile and the fewest trips that would do, such as 9 for the 90th. That number has no limit, so it's a `big.Integer`.
+
 ## Speed
 On one core, a percentile of noisy data with two decimal places takes about 8 seconds for a million rows with one predictor, 5 for 100,000 with five, and 2 for 5,000 with twenty. Heavy ties can take four times as long. Time is about in proportion to the number of percentiles, plus the crossings that are reported.
 
 Ratios whose denominators differ from row to row, such as speeds, take about 2 seconds for 100,000 rows, and a minute for a million, since exact sums such as `loss` are then very long fractions. A single very long number slows every row while it's in the support.
+
+A quote's time doesn't grow with the number of trips. Setting margins and scoring take time about in proportion to trips times percentiles. For one percentile and a million trips with one predictor, each takes about a second. If the outcomes are speeds, margins take 2 seconds and scoring 10. Ratios in the predictors make every number longer: with four of them, 100,000 trips take 3 and 7 seconds a percentile.
 
 ## What's proved, checked and tested
 The proofs take the claims of `big` and the standard library as given.
@@ -57,6 +109,10 @@ The proofs take the claims of `big` and the standard library as given.
 - No other plane has a smaller lopsided error.
 - With an intercept, the share of observations strictly below a fit is at most its percentile, and the share strictly above is at most the rest.
 - A fit has a different supporting observation for each coefficient, and their residuals are exactly zero.
+
+`with_margins` likewise checks that it picked the k-th smallest difference, and panics otherwise. It's proved that any margins you get keep these rules:
+- Each is the k-th smallest difference, and names the earliest trip that has it.
+- Of the trips that set the margins, the share that's late for a percentile's promise is at most the rest. Nothing is proved of later trips, so score those.
 
 It's also proved that every call of `fit` ends, however many ties the data has. That too rests on a check: the pivoting panics sooner than return to the same supporting observations, and there are only so many choices of those. Each division that should leave no remainder is checked as well, and the proofs below rely on that.
 
@@ -68,6 +124,11 @@ It's also proved that every call of `fit` ends, however many ties the data has. 
 - Every crossing is reported once, in order of `row`, `lower` and `higher`, and everything that's reported is a crossing.
 - Two fits are `==` just when their percentiles, coefficients, supports and losses are.
 - `predict` is exactly the intercept plus each predictor times its slope.
+- A new quoter has the report that `fit` gives, margins of 0 that no trip sets, and each predictor's least and greatest fitted value as its range. Setting margins changes nothing but the margins.
+- Each promise is exactly the largest own figure among the percentiles no higher than it, and is raised just when it's above its own. For any trip, a higher percentile's promise is never below a lower one's, and equal percentiles' promises have equal values.
+- A quote lists just the predictors that are outside their ranges, in rising order.
+- A score's count, late positions and loss are exactly those of the quoted promises.
+- Trips are refused just when one has the wrong number of predictors, or too few are given for margins. The `TripProblem` carries the first such trip and the number needed, or else the highest percentile and the fewest trips that would do.
 - A `Fraction`'s `add`, `sub`, `mul`, `div` and `compare` are exact, and so are `from_int`, `from_integer`, `from_ratio` and `percent`. `div` and `from_ratio` return none just for a divisor of 0.
 - Every `Fraction` is in lowest terms, and so `==` is true just for equal values. This supposes that `big`'s gcd is right, which is only tested.
 
@@ -76,6 +137,7 @@ The shares, the zero residuals, `loss` and the crossings are stated of your own 
 **Only tested.**
 - That valid input gets a fit, and not a panic. Fits are compared with a model that tries every plane, which also covers the choice among equally good planes.
 - In particular, that tied data never brings back the same supporting observations. Each pivot on ties is compared with the one on the same data with its ties really broken, and has to make progress there. test/large.stet fits up to 50,000 tied rows.
-- Time and memory. A row's memory doesn't grow with the number of rows, wherever the denominators are, and test/growth.stet limits the time for 40,000 ratios and for 999 percentiles.
-- The wording of each `Problem`, and which one you get when several things are wrong.
+- That a quoter refuses what `fit` refuses, and that its calls end and don't panic, whatever the trips. Margins, quotes and scores are compared with a plain model.
+- Time and memory. A row's memory doesn't grow with the number of rows, wherever the denominators are, and test/growth.stet limits the time for 40,000 ratios and for 999 percentiles. test/quoting_growth.stet limits a quoter's time for 100,000 trips and for 999 percentiles.
+- The wording of each `Problem` and `TripProblem`, and which `Problem` you get when several things are wrong.
 - A `Fraction`'s reading, printing and rounding, and `from_decimal`.
