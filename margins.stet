@@ -41,7 +41,6 @@ fn difference(fit: Fit, trip: Observation) -> Fraction {
   miss = trip.outcome.sub(prediction)
   proof {
     outcome = trip.outcome.value()
-    ratio.spelling_is_ignored(outcome, outcome, prediction.value(), fit.height(trip.predictors))
     ratio.sameness_carries(miss.value(), outcome.minus(prediction.value()), residual(fit, trip))
   }
 

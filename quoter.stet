@@ -130,6 +130,8 @@ pub fn Quoter.with_margins(self, trips: [Observation]) -> Quoter fails TripProbl
   if @ranking.highest() is some(at) {
     percentile = @fitted.fits[at].percentile
     needed = margins.trips_needed(percentile)
+
+    // A lower percentile's rank is no greater, so the trips that do for the highest do for all.
     prove every other in 0..@margins.size {
       margins.exact_rank(@percentile(other), trips.size)
         <= margins.exact_rank(percentile, trips.size)
@@ -163,7 +165,6 @@ pub fn Quoter.score(self, trips: [Observation]) -> List<Score> fails TripProblem
     invariant every at, tally in tallies { @is_tally(tally, at, trips[..done]) }
 
     for at, promise in @promises(trip.predictors) {
-      invariant tallies.size == @margins.size
       invariant every each in 0..at { @is_tally(tallies[each], each, trips[..done + 1]) }
       invariant every each in at..tallies.size { @is_tally(tallies[each], each, trips[..done]) }
 
@@ -225,12 +226,6 @@ fn Quoter.figure(self, at: Size, predictors: [Fraction]) -> Fraction {
   figure = prediction.add(@margins[at].amount)
   proof {
     margin = @margins[at].amount.value()
-    ratio.spelling_is_ignored(
-      prediction.value(),
-      @fitted.fits[at].height(predictors),
-      margin,
-      margin,
-    )
     ratio.sameness_carries(
       figure.value(),
       prediction.value().plus(margin),

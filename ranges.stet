@@ -13,6 +13,8 @@ internal fn Range.new(observations: [Observation], at: Size) -> Range {
     invariant Range { least, greatest }.is_of(observations[..max(done, 1)], at)
 
     value = observation.predictors[at]
+
+    // A value that's beyond one end is beyond every earlier value.
     prove every each in observations[..done] {
       (if is_less(each.predictors[at], value) { not is_less(value, least) })
         and if is_less(value, each.predictors[at]) { not is_less(greatest, value) }
@@ -36,8 +38,6 @@ internal fn outside(ranges: [Range], predictors: [Fraction]) -> List<Size> {
 
   var positions = List<Size>()
   for at, range in ranges {
-    invariant are_outside(positions, ranges[..at], predictors[..at])
-
     if predictors[at].compare(range.least) < 0 or predictors[at].compare(range.greatest) > 0 {
       positions.push(at)
     }

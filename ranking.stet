@@ -110,15 +110,9 @@ proof fn largest_in_reach_leads(ranking: Ranking, leader: Int, at: Int, figures:
   claim ranking.reaches[at] > 0 and ranking.leads(leader, at, figures)
 
   (reach, own) = (ranking.reaches[at], ranking.percentiles[at])
-  prove is_reach(reach, own, ranking.order, ranking.percentiles)
   prove every other, percentile in ranking.percentiles {
     is_less(own, percentile) or any place in 0..reach { ranking.order[place] == other }
-  } by {
-    prove any each in ranking.order { each == other }
   }
-
-  prove not is_less(own, own)
-  prove reach > 0
 }
 
 // The numbers' positions, from the least number's to the greatest's. The prover can't follow

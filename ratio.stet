@@ -28,9 +28,6 @@ pub proof fn order_ignores_spelling(a: Ratio, other_a: Ratio, b: Ratio, other_b:
   require a.same_as(other_a), b.same_as(other_b)
 
   claim a.is_below(b) == other_a.is_below(other_b) and b.is_below(a) == other_b.is_below(other_a)
-
-  spelling_is_ignored(a, other_a, b, other_b)
-  signs_agree(a.minus(b), other_a.minus(other_b))
 }
 
 pub proof fn sameness_carries(a: Ratio, b: Ratio, c: Ratio) {
@@ -52,13 +49,6 @@ pub proof fn sum_carries(sum: Ratio, a: Ratio, other_a: Ratio, b: Ratio, other_b
   require sum.same_as(a.plus(b)), a.same_as(other_a), b.same_as(other_b)
 
   claim sum.same_as(other_a.plus(other_b))
-
-  spelling_is_ignored(a, other_a, b, other_b)
-  sameness_carries(sum, a.plus(b), other_a.plus(other_b))
-}
-
-pub proof fn grouping_is_ignored(a: Ratio, b: Ratio, c: Ratio) {
-  claim a.plus(b).plus(c) == a.plus(b.plus(c))
 }
 
 // Where both numbers can be written over one bottom, so can their sum and their difference.

@@ -59,7 +59,6 @@ fn Tally.error_of(self, miss: Fraction) -> Fraction {
   error = miss.mul(@early_rate)
   proof {
     exact_rate = @percentile.value().minus(Ratio.of(1))
-    ratio.spelling_is_ignored(miss.value(), miss.value(), @early_rate.value(), exact_rate)
     ratio.sameness_carries(
       error.value(),
       miss.value().times(@early_rate.value()),
@@ -100,8 +99,4 @@ internal proof fn error_ignores_spelling(miss: Ratio, other: Ratio, percentile: 
   require miss.same_as(other)
 
   claim lopsided(miss, percentile).same_as(lopsided(other, percentile))
-
-  ratio.signs_agree(miss, other)
-  rate = if miss.top >= 0 { percentile.value() } else { percentile.value().minus(Ratio.of(1)) }
-  ratio.spelling_is_ignored(miss, other, rate, rate)
 }

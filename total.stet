@@ -26,18 +26,7 @@ internal fn Total.add(edit self, take term: Fraction) {
   claim @value().same_as((old self).value().plus(term.value()))
 
   if @latest_count < batch_size {
-    spec before = @latest.value()
     @latest = @latest.add(term)
-    proof {
-      ratio.spelling_is_ignored(
-        sum_of(@batches),
-        sum_of(@batches),
-        @latest.value(),
-        before.plus(term.value()),
-      )
-      ratio.grouping_is_ignored(sum_of(@batches), before, term.value())
-    }
-
     @latest_count += 1
   } else {
     @batches.push(replace(edit @latest, term))
@@ -90,10 +79,5 @@ proof fn sums_join(terms: [Fraction], middle: Int) {
   if middle < terms.size {
     last = terms.size - 1
     sums_join(terms[..last], middle)
-    ratio.grouping_is_ignored(
-      sum_of(terms[..middle]),
-      sum_of(terms[middle..last]),
-      terms[last].value(),
-    )
   }
 }

@@ -1,20 +1,10 @@
 // Why a gcd with a product can be found one factor at a time.
 part of product
 
-proof fn remainder_keeps_factor(a: Int, b: Int, factor: Int) {
-  require a >= 0, b > 0, factor > 0, b % factor == 0
-
-  claim a % b % factor == a % factor
-
-  prove a == a % b + factor * (b / factor * (a / b))
-}
-
 proof fn multiple_keeps_factor(a: Int, times: Int, factor: Int) {
   require a >= 0, times >= 0, factor > 0, a % factor == 0
 
   claim a * times % factor == 0
-
-  prove a * times == factor * (a / factor * times)
 }
 
 proof fn gcd_is_positive(a: Int, b: Int) {
@@ -34,10 +24,7 @@ proof fn gcd_has_common_factors(a: Int, b: Int, factor: Int) {
   claim whole.euclid(a, b) >= 0
   claim (whole.euclid(a, b) % factor == 0) == (a % factor == 0 and b % factor == 0)
 
-  if b > 0 {
-    gcd_has_common_factors(b, a % b, factor)
-    if b % factor == 0 { remainder_keeps_factor(a, b, factor) }
-  }
+  if b > 0 { gcd_has_common_factors(b, a % b, factor) }
 }
 
 // A common factor of `n` and `a * b` is just one of `n` and `gcd(n, a) * b`.
@@ -47,7 +34,6 @@ proof fn only_shared_part_counts(n: Int, a: Int, b: Int, factor: Int) {
   claim (whole.euclid(n, a * b) % factor == 0)
     == (whole.euclid(n, whole.euclid(n, a) * b) % factor == 0)
 
-  gcd_is_positive(n, a)
   fraction.gcd_scales(n, a, b)
   gcd_has_common_factors(n, a * b, factor)
   gcd_has_common_factors(n * b, a * b, factor)
@@ -63,8 +49,6 @@ proof fn gcd_splits(n: Int, a: Int, b: Int, quotient: Int) {
 
   shared = whole.euclid(n, a)
   gcd_is_positive(n, a)
-  gcd_is_positive(n, a * b)
-  gcd_is_positive(n, shared * b)
 
   // Each of the two gcds is a factor of itself, and so of the other.
   only_shared_part_counts(n, a, b, whole.euclid(n, a * b))

@@ -30,5 +30,4 @@ proof fn margin_keeps_share(quoter: Quoter, at: Int, trips: [Observation]) {
   share = quoter.percentile(at).value()
   rank = margins.exact_rank(quoter.percentile(at), trips.size)
   prove rank * share.bottom >= share.top * trips.size
-  prove quoter.count_late(at, trips) <= trips.size - rank
 }

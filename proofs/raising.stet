@@ -18,7 +18,6 @@ proof fn search_finds_largest(quoter: Quoter, count: Int, at: Int, predictors: [
     search_finds_largest(quoter, count - 1, at, predictors)
     before = quoter.own_figure(quoter.largest_of_first(count - 1, at, predictors), predictors)
     now = quoter.own_figure(best, predictors)
-    prove not now.is_below(before)
     prove every other in 0..count {
       if now.is_below(quoter.own_figure(other, predictors)) {
         before.is_below(quoter.own_figure(other, predictors))
@@ -56,6 +55,4 @@ proof fn leader_is_promised(
   )
   prove not time.is_below(figures[best].value())
   prove not promised.is_below(quoter.own_figure(leader, predictors))
-  ratio.sameness_carries(time, figures[best].value(), promised)
-  ratio.order_ignores_spelling(figures[at].value(), quoter.own_figure(at, predictors), time, time)
 }
