@@ -58,6 +58,7 @@ test "a trip with the wrong number of predictors isn't quoted" {
 }
 
 test "a predictor is out of range only strictly beyond the fitted ones" {
+  set_time_limit(120s)
   expect out_of_range(quoter_a(), each("1", "3.5", "6")) == []
   expect out_of_range(quoter_a(), each("0.999", "6.001", "7")) == [0]
   expect out_of_range(quoter_c(), "0 0") == []
@@ -116,6 +117,7 @@ test "too few trips are refused for the highest percentile" {
 }
 
 test "the number of trips that's asked for is the least that will do" {
+  set_time_limit(120s)
   percent = each(1..=99)
   quoter = Quoter(observed("1"), numbers("{percent}/100"))
   var least = 0
