@@ -1,7 +1,8 @@
 # Notes
 
 ## Open questions about the spec
-None.
+1. **Should a promise go past its own rounding to stay in order?** Rounding each promise by itself can break rule 10. On the README's trips, with steps of 10 and 1, the 50th at 2 km would be 20 and the 90th 16. For now rule 10 wins, on just such trips: the 90th is 20 too, and counts as raised. That can happen to a percentile with no step as well. The other choice is to refuse such steps.
+2. **Should a repeated percentile be allowed two different steps?** Rules 10 and 12 then need a multiple of both, so for now 16 in steps of 4 and 5 is 20 for both copies. That can be far off: in steps of 1 and 1.01, it's 101.
 
 ## Rules that must always hold
 1. No other plane has a smaller lopsided error than the fit that I get.
@@ -9,12 +10,14 @@ None.
 3. A fit passes exactly through each observation that's named as supporting it, and no other plane passes through them all.
 4. My call ends, however many ties my data has.
 5. I'm told of every row where a lower percentile's prediction exceeds a higher one's, once for each pair of fits, and of no other.
-6. None of my numbers is ever rounded.
+6. None of my numbers is ever rounded, except a promise whose percentile I gave a step.
 7. Two of my numbers are `==` just when their values are equal.
 8. My input is refused only if something is wrong with it, and I'm told what.
 9. Two of my fits are `==` just when all that I can read of them is equal.
 10. For any trip at all, a higher percentile's promise is never below a lower one's, and equal percentiles get equal promises.
 11. Of the trips that set the margins, the share that is late for a percentile's promise is at most the rest: a tenth, for the 90th.
+12. Where a percentile has a step, its promise for any trip is a whole multiple of that step.
+13. Steps never make a promise shorter than it is without them.
 
 ## Other rules
 - A percentile is a share, so the 90th is 9/10, and 90 is refused.
@@ -33,3 +36,5 @@ None.
 - A margin may be negative, and applies without an intercept too. So a promise can be below 0.
 - Scoring no trips gives none on time, none late and an error of 0.
 - With no percentiles, a quoter still checks trips and reports ranges, and any number of trips will set its margins.
+- Where rounding alone would break rule 10, the promises are the shortest that keep rules 10, 12 and 13. One that ends up above its own rounding counts as raised.
+- If one copy of a repeated percentile has a step and another has none, both get the rounded promise.
