@@ -26,6 +26,7 @@ pub type Quote = quoter.Quote
 pub type Quoter = quoter.Quoter
 pub type Ratio = ratio.Ratio  // This is only for claims.
 pub type Score = scoring.Score
+pub type StepProblem = quoter.StepProblem
 pub type TripProblem = quoter.TripProblem
 
 // The fits are in the order that their percentiles were given. The crossings are in order of their

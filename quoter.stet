@@ -15,6 +15,8 @@ part proofs/lateness, proofs/raising, proofs/tallies
 pub type Quoter {
   // There's one for each percentile, in the order that they were given.
   pub readonly margins: List<Margin>,
+  // Likewise. A percentile's promises are whole multiples of its step, if it has one.
+  pub readonly steps: List<Fraction?>,
   // A report can grow with the observations, so copies of a quoter share theirs.
   fitted: Frozen<Report>,
   ranking: Ranking,
@@ -59,6 +61,23 @@ TripProblem is Shown {
   }
 }
 
+// Why a quoter can't use the steps that it was given. Positions count from 0.
+pub type StepProblem =
+  // The list has to have this many entries, which is one for each percentile.
+  | wrong_step_count(Size)
+  // The position of the first step that's 0 or less.
+  | step_not_positive(Size)
+
+StepProblem is Shown {
+  fn text(self) -> Text {
+    match self {
+      :wrong_step_count(needed) =>
+        "the list of steps needs {needed.with_noun("entry", "entries")}, one for each percentile"
+      :step_not_positive(at) => "step {at} has to be above 0"
+    }
+  }
+}
+
 // Fits the observations just as `quantile.fit` does, and refuses the same input.
 pub fn Quoter.new(
   observations: [Observation],
@@ -82,6 +101,7 @@ pub fn Quoter.new(
   report = quantile.fit(observations, percentiles, has_intercept)
   Quoter {
     margins: List.filled(percentiles.size, Margin { amount: Fraction.from_int(0), trip: none }),
+    steps: List.filled(percentiles.size, none),
     fitted: Frozen.of(report),
     ranking: Ranking(percentiles),
     ranges: List.filled_by(observations[0].predictors.size, at => Range(observations, at)),
@@ -148,6 +168,17 @@ pub fn Quoter.with_margins(self, trips: [Observation]) -> Quoter fails TripProbl
   }
 
   adjusted
+}
+
+// Returns a quoter with the same fits and margins, and these steps in place of any earlier ones.
+// There's an entry for each percentile, which is none if its promises aren't to be rounded.
+pub fn Quoter.with_steps(self, steps: [Fraction?]) -> Quoter fails StepProblem {
+  if steps.size != @steps.size { fail :wrong_step_count(@steps.size) }
+  if steps.find_where(step => step is some(size) and size.numerator.sign() <= 0) is some(at) {
+    fail :step_not_positive(at)
+  }
+
+  Quoter { ..self, steps }
 }
 
 // Scores the promises that `quote` gives these trips, for each percentile in the order given.

@@ -1,6 +1,6 @@
 // A quoter as its user sees it, on examples that were worked by hand.
 import big { Integer }
-import quantile { Margin, Observation, Quote, Quoter, Score, TripProblem }
+import quantile { Fraction, Margin, Observation, Quote, Quoter, Score, StepProblem, TripProblem }
 import ../helpers { number, numbers, observed }
 
 const set_a = "1 9, 2 16, 3 14, 4 18, 5 30, 6 25"
@@ -180,4 +180,39 @@ test "uneven trips aren't scored, even with no percentiles" {
   quoter = Quoter(observed(set_a), [])
   expect quoter.score(observed("2 0 13")) fails :uneven_trip(0, 1)
   expect quoter.score(observed(recent)) == []
+}
+
+// Reads steps such as "1 none 1/2".
+fn steps(text: Str) -> List<Fraction?> {
+  text.words().map(word => if word == "none" { none } else { some(number(word)) })
+}
+
+test "steps start as none, and setting them makes a new quoter with only those" {
+  before = quoter_a()
+  after = before.with_steps(steps("1 5"))
+  expect after.steps == steps("1 5")
+  expect after.with_steps(steps("none 1/2")).steps == steps("none 1/2")
+  expect after.report() == before.report()
+  expect before.steps == steps("none none")
+}
+
+test "a list of steps of the wrong length is refused, whatever is in it" {
+  expect quoter_a().with_steps(steps(each("", "5", "0 5 5"))) fails :wrong_step_count(2)
+}
+
+test "the first step that isn't above 0 is refused" {
+  expect quoter_a().with_steps(steps(each("5 0", "none -1/2"))) fails :step_not_positive(1)
+  expect quoter_a().with_steps(steps("-1 0")) fails :step_not_positive(0)
+}
+
+test "with no percentiles, the list of steps has to be empty" {
+  quoter = Quoter(observed(set_a), [])
+  expect quoter.with_steps([]).steps == []
+  expect quoter.with_steps(steps("5")) fails :wrong_step_count(0)
+}
+
+test "a refusal of steps says what's wrong" {
+  expect "{StepProblem.wrong_step_count(2)}"
+    == "the list of steps needs 2 entries, one for each percentile"
+  expect "{StepProblem.step_not_positive(1)}" == "step 1 has to be above 0"
 }
