@@ -3,12 +3,14 @@ import big { Integer }
 import ./dataset { Observation }
 import ./fraction { Fraction, is_less }
 import ./margins { Margin }
+import ./multiples { Step }
 import ./promises { residual }
 import ./quantile { Problem, Report, is_share }
 import ./ranges { Range }
 import ./ranking { Ranking }
 import ./ratio { Ratio }
 import ./scoring { Score, Tally }
+import ./stepping
 
 part proofs/lateness, proofs/raising, proofs/tallies
 
@@ -20,6 +22,8 @@ pub type Quoter {
   // A report can grow with the observations, so copies of a quoter share theirs.
   fitted: Frozen<Report>,
   ranking: Ranking,
+  // What `stepping.common_steps` gives, so that no quote has to work it out.
+  common_steps: List<Step?>,
   // There's one for each predictor.
   ranges: List<Range>,
 }
@@ -30,6 +34,8 @@ pub type Quoter {
 
 // A percentile's own figure is its fit's prediction plus its margin. Its promise is the largest own
 // figure among the percentiles that are no higher, and is raised if that's strictly above its own.
+// It's then rounded up to any step, which doesn't count as raising. If that leaves it out of order,
+// it's raised to the first multiple that isn't.
 pub data Promise { time: Fraction, is_raised: Bool }
 
 pub data Quote {
@@ -104,6 +110,7 @@ pub fn Quoter.new(
     steps: List.filled(percentiles.size, none),
     fitted: Frozen.of(report),
     ranking: Ranking(percentiles),
+    common_steps: List.filled(percentiles.size, none),
     ranges: List.filled_by(observations[0].predictors.size, at => Range(observations, at)),
   }
 }
@@ -124,9 +131,9 @@ pub fn Quoter.quote(self, predictors: [Fraction]) -> Quote fails TripProblem {
   Quote { promises: @promises(predictors), out_of_range: ranges.outside(@ranges, predictors) }
 }
 
-// Returns a quoter with the same fits, and margins that are set by these trips alone. They should
-// be recent trips that weren't fitted, since a fit is closer to its own observations than to new
-// ones.
+// Returns a quoter with the same fits and steps, and margins that are set by these trips alone.
+// They should be recent trips that weren't fitted, since a fit is closer to its own observations
+// than to new ones.
 pub fn Quoter.with_margins(self, trips: [Observation]) -> Quoter fails TripProblem {
   claim if succeeds {
     identical(result, Quoter { ..self, margins: result.margins })
@@ -178,7 +185,7 @@ pub fn Quoter.with_steps(self, steps: [Fraction?]) -> Quoter fails StepProblem {
     fail :step_not_positive(at)
   }
 
-  Quoter { ..self, steps }
+  Quoter { ..self, steps, common_steps: stepping.common_steps(steps, @ranking) }
 }
 
 // Scores the promises that `quote` gives these trips, for each percentile in the order given.
@@ -223,6 +230,19 @@ fn Quoter.check_trips(self, trips: [Observation]) fails TripProblem {
 }
 
 fn Quoter.promises(self, predictors: [Fraction]) -> List<Promise> {
+  exact = @exact_promises(predictors)
+  if @steps.all(step => step is none) { return exact }
+
+  rounded = List.filled_by(exact.size, at => multiples.round_up(exact[at].time, @steps[at]))
+  times = stepping.put_in_order(rounded, @steps, @common_steps, @ranking)
+  List.filled_by(exact.size, at => Promise {
+    time: times[at],
+    is_raised: exact[at].is_raised or times[at].compare(rounded[at]) > 0,
+  })
+}
+
+// The promises as they are without steps.
+fn Quoter.exact_promises(self, predictors: [Fraction]) -> List<Promise> {
   claim @are_promises(result, predictors)
   claim @are_in_order(result)
 

@@ -4,9 +4,9 @@ import ./fraction { Fraction, is_less }
 // The order of some percentiles, worked out once so that each trip needs only one pass over them.
 internal type Ranking {
   pub readonly percentiles: List<Fraction>,
-  order: List<Size>,
+  pub readonly order: List<Size>,
   // For each percentile, how many are no higher than it. That counts itself and its repeats.
-  reaches: List<Size>,
+  pub readonly reaches: List<Size>,
 }
   claim is_rising_order(@order, @percentiles)
   claim @reaches.size == @percentiles.size

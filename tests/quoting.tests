@@ -216,3 +216,74 @@ test "a refusal of steps says what's wrong" {
     == "the list of steps needs 2 entries, one for each percentile"
   expect "{StepProblem.step_not_positive(1)}" == "step 1 has to be above 0"
 }
+
+fn stepped_a() -> Quoter { quoter_a().with_steps(steps("1 5")) }
+
+test "promises are rounded up to their steps, and the old quoter's aren't" {
+  before = quoter_a()
+  after = before.with_steps(steps("1 5"))
+  expect promised(after, "6") == ["25", "35"]
+  expect promised(after, "7") == ["29", "40"]
+  expect out_of_range(after, "7") == [0]
+  expect promised(before, "6") == ["25", "104/3"]
+}
+
+test "only the latest steps round a promise" {
+  expect promised(stepped_a().with_steps(steps("10 15")), "6") == ["30", "45"]
+  expect promised(stepped_a().with_steps(steps("none 1/2")), "7") == ["141/5", "79/2"]
+  expect promised(stepped_a().with_steps(steps("none none")), "7") == ["141/5", "118/3"]
+}
+
+test "a negative promise is rounded toward greater numbers" {
+  expect promised(quoter_a().with_steps(steps("5 5")), "-4") == ["-5", "-5 raised"]
+}
+
+test "a promise is raised before it's rounded, and rounding isn't raising" {
+  quoter = quoter_b().with_steps(steps("5 1 5 5"))
+  expect promised(quoter, "2") == ["25", "15", "20", "25"]
+  expect promised(quoter, "5") == ["30 raised", "30", "30", "30 raised"]
+}
+
+test "a score is of the rounded promises" {
+  expect stepped_a().score(observed("6 35, 6 36, 7 29"))
+    == [score(1, [0, 1], "21/2"), score(2, [1], "2")]
+}
+
+test "margins stay exact, whether they're set before or after the steps" {
+  trips = observed(recent)
+  quoter =
+    each(stepped_a().with_margins(trips), quoter_a().with_margins(trips).with_steps(steps("1 5")))
+  expect quoter.margins == [margin("2", 8), margin("2", 6)]
+  expect quoter.steps == steps("1 5")
+  expect promised(quoter, "4") == ["21", "30"]
+}
+
+// Without steps, A promises 61/5 and 16 at 2.
+test "a promise that a lower one is rounded past is raised to its next multiple" {
+  expect promised(quoter_a().with_steps(steps("10 1")), "2") == ["20", "20 raised"]
+  expect promised(quoter_a().with_steps(steps("10 3")), "2") == ["20", "21 raised"]
+  expect promised(quoter_a().with_steps(steps("10 none")), "2") == ["20", "20 raised"]
+  expect quoter_a().with_steps(steps("10 3")).score(observed("2 21, 2 22"))[1]
+    == score(1, [1], "9/10")
+}
+
+test "the same steps only round where that keeps the promises in order" {
+  expect promised(quoter_a().with_steps(steps("10 1")), "6") == ["30", "35"]
+  expect promised(quoter_a().with_steps(steps("10 7")), "2") == ["20", "21"]
+}
+
+// Without steps, B promises 23, 15, 18 and 23 at 2.
+test "raising one promise can raise the next" {
+  expect promised(quoter_b().with_steps(steps("1 20 9 1")), "2")
+    == ["27 raised", "20", "27 raised", "27 raised"]
+}
+
+test "a repeated percentile gets one promise, which is a multiple of each of its steps" {
+  expect promised(quoter_b().with_steps(steps("4 1 1 6")), "2") == ["24", "15", "18", "24"]
+  expect promised(quoter_b().with_steps(steps("4 1 1 5")), "2")
+    == ["40 raised", "15", "18", "40 raised"]
+  expect promised(quoter_b().with_steps(steps("5 1 1 none")), "2")
+    == ["25", "15", "18", "25 raised"]
+  expect promised(quoter_b().with_steps(steps("1 1 1 1.01")), "2")
+    == ["101 raised", "15", "18", "101 raised"]
+}
