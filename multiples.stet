@@ -1,20 +1,27 @@
-// Whole multiples of a step. Where there's no step, any number will do.
+// Whole multiples of a step, which is above 0. Where there's no step, any number will do.
+import big { Integer }
 import ./fraction { Fraction }
 
-internal type Step = Fraction where it.numerator.sign() > 0
-
 // The least multiple of the step that isn't below the number.
-internal fn round_up(number: Fraction, step: Step?) -> Fraction {
+internal fn round_up(number: Fraction, step: Fraction?) -> Fraction {
   size = step else return number
-  count = number.numerator.mul(size.denominator)
-      .div_rounded(number.denominator.mul(size.numerator), :ceiling)
-    else panic("a step isn't 0")
+  divisor = number.denominator.mul(size.numerator)
 
+  // Most steps are whole, and then there's nothing to scale or to reduce.
+  if size.denominator.to_int() == 1 {
+    return Fraction.from_integer(divide_up(number.numerator, divisor).mul(size.numerator))
+  }
+
+  count = divide_up(number.numerator.mul(size.denominator), divisor)
   fraction.in_lowest_terms(count.mul(size.numerator), size.denominator)
 }
 
+fn divide_up(dividend: Integer, divisor: Integer) -> Integer {
+  dividend.div_rounded(divisor, :ceiling) else panic("a step isn't 0")
+}
+
 // The step whose multiples are those that both of these steps have.
-internal fn common_step(first: Step?, second: Step?) -> Step? {
+internal fn common_step(first: Fraction?, second: Fraction?) -> Fraction? {
   a = first else return second
   b = second else return first
 

@@ -3,7 +3,7 @@ import big { Integer }
 import ./dataset { Observation }
 import ./fraction { Fraction, is_less }
 import ./margins { Margin }
-import ./multiples { Step }
+import ./multiples
 import ./promises { residual }
 import ./quantile { Problem, Report, is_share }
 import ./ranges { Range }
@@ -23,7 +23,7 @@ pub type Quoter {
   fitted: Frozen<Report>,
   ranking: Ranking,
   // What `stepping.common_steps` gives, so that no quote has to work it out.
-  common_steps: List<Step?>,
+  common_steps: List<Fraction?>,
   // There's one for each predictor.
   ranges: List<Range>,
 }
@@ -234,7 +234,11 @@ fn Quoter.promises(self, predictors: [Fraction]) -> List<Promise> {
   if @steps.all(step => step is none) { return exact }
 
   rounded = List.filled_by(exact.size, at => multiples.round_up(exact[at].time, @steps[at]))
-  times = stepping.put_in_order(rounded, @steps, @common_steps, @ranking)
+  if stepping.is_in_order(rounded, @ranking) {
+    return List.filled_by(exact.size, at => Promise { ..exact[at], time: rounded[at] })
+  }
+
+  times = stepping.put_in_order(rounded, @common_steps, @ranking)
   List.filled_by(exact.size, at => Promise {
     time: times[at],
     is_raised: exact[at].is_raised or times[at].compare(rounded[at]) > 0,
