@@ -1,5 +1,6 @@
 // Checks that a quote's time doesn't grow with the trips, and that setting margins and scoring grow
-// in proportion to trips times percentiles. Each limit is a multiple of a smaller job's time.
+// in proportion to trips times percentiles, with steps or without. Each limit is a multiple of a
+// smaller job's time.
 import quantile { Fraction, Observation, Quoter }
 import random
 import tasks
@@ -83,8 +84,21 @@ fn try_quotes() {
   Console.print("quotes after 20,000 trips: {many}, against {few} after 20")
 }
 
+// Each percentile is there twice, with two steps. Large steps put nearly every trip out of order,
+// and tiny ones would show any work that's done a step at a time.
+fn try_steps() {
+  (quoter, recent) = (Quoter(trips(200, :noisy), grid(250) + grid(250)), trips(1000, :noisy))
+  exact = timed_scoring(quoter, recent, forever)
+  for scale in [1, 1_000_000_000_000] {
+    steps = List.filled_by(quoter.steps.size, at => some(ratio(1 + at, scale)))
+    stepped = timed_scoring(quoter.with_steps(steps), recent, exact * 6)
+    Console.print("498 percentiles in steps over {scale}: {stepped}, against {exact} with none")
+  }
+}
+
 fn main() {
   try_trips()
   try_percentiles()
   try_quotes()
+  try_steps()
 }
