@@ -3,7 +3,7 @@ import big { Integer }
 import ./dataset { Observation }
 import ./fraction { Fraction, is_less }
 import ./margins { Margin }
-import ./multiples
+import ./multiples { is_multiple, is_step }
 import ./promises { residual }
 import ./quantile { Problem, Report, is_share }
 import ./ranges { Range }
@@ -12,7 +12,7 @@ import ./ratio { Ratio }
 import ./scoring { Score, Tally }
 import ./stepping
 
-part proofs/lateness, proofs/raising, proofs/tallies
+part proofs/lateness, proofs/raising, proofs/rounding, proofs/tallies
 
 pub type Quoter {
   // There's one for each percentile, in the order that they were given.
@@ -31,6 +31,8 @@ pub type Quoter {
   claim every at, fit in @fitted.fits {
     fit.percentile == @ranking.percentiles[at] and is_share(fit.percentile)
   }
+  claim @steps.size == @margins.size and every step in @steps { is_step(step) }
+  claim stepping.are_common(@common_steps, @steps, @ranking)
 
 // A percentile's own figure is its fit's prediction plus its margin. Its promise is the largest own
 // figure among the percentiles that are no higher, and is raised if that's strictly above its own.
@@ -98,6 +100,7 @@ pub fn Quoter.new(
     every margin in result.margins { margin.amount.numerator.value() == 0 and margin.trip is none }
   }
 
+  claim if succeeds { result.has_no_steps() }
   claim if succeeds {
     observations.size > 0
       and result.ranges.size == observations[0].predictors.size
@@ -105,12 +108,13 @@ pub fn Quoter.new(
   }
 
   report = quantile.fit(observations, percentiles, has_intercept)
+  (steps, ranking) = (List<Fraction?>.filled(percentiles.size, none), Ranking(percentiles))
   Quoter {
     margins: List.filled(percentiles.size, Margin { amount: Fraction.from_int(0), trip: none }),
-    steps: List.filled(percentiles.size, none),
+    common_steps: stepping.common_steps(steps, ranking),
+    steps,
     fitted: Frozen.of(report),
-    ranking: Ranking(percentiles),
-    common_steps: List.filled(percentiles.size, none),
+    ranking,
     ranges: List.filled_by(observations[0].predictors.size, at => Range(observations, at)),
   }
 }
@@ -122,10 +126,18 @@ pub fn Quoter.quote(self, predictors: [Fraction]) -> Quote fails TripProblem {
   claim fails == (predictors.size != @ranges.size)
   claim if fails TripProblem(problem) { problem == :wrong_predictor_count(@ranges.size) }
   claim if succeeds { @are_promises(result.promises, predictors) }
+  claim if succeeds and @has_no_steps() { @are_exact(result.promises, predictors) }
+  claim if succeeds {
+    every at, promise in result.promises { promise.time.value() == @promised(at, predictors) }
+  }
+
   claim if succeeds { ranges.are_outside(result.out_of_range, @ranges, predictors) }
 
   // A higher percentile's promise is never below a lower one's, and equal ones get equal promises.
   claim if succeeds { @are_in_order(result.promises) }
+
+  // A promise is a whole multiple of any step, and no shorter than it would be without steps.
+  claim if succeeds { @are_multiples_above(result.promises, predictors) }
 
   if predictors.size != @ranges.size { fail :wrong_predictor_count(@ranges.size) }
   Quote { promises: @promises(predictors), out_of_range: ranges.outside(@ranges, predictors) }
@@ -180,6 +192,23 @@ pub fn Quoter.with_margins(self, trips: [Observation]) -> Quoter fails TripProbl
 // Returns a quoter with the same fits and margins, and these steps in place of any earlier ones.
 // There's an entry for each percentile, which is none if its promises aren't to be rounded.
 pub fn Quoter.with_steps(self, steps: [Fraction?]) -> Quoter fails StepProblem {
+  claim if succeeds {
+    result.steps == steps and identical(result, Quoter {
+      ..self,
+      steps: result.steps,
+      common_steps: result.common_steps,
+    })
+  }
+
+  claim succeeds == (steps.size == @margins.size and every step in steps { is_step(step) })
+  claim if fails StepProblem(problem) {
+    if steps.size == @margins.size {
+      names_first_bad_step(problem, steps)
+    } else {
+      problem == :wrong_step_count(@margins.size)
+    }
+  }
+
   if steps.size != @steps.size { fail :wrong_step_count(@steps.size) }
   if steps.find_where(step => step is some(size) and size.numerator.sign() <= 0) is some(at) {
     fail :step_not_positive(at)
@@ -230,24 +259,47 @@ fn Quoter.check_trips(self, trips: [Observation]) fails TripProblem {
 }
 
 fn Quoter.promises(self, predictors: [Fraction]) -> List<Promise> {
+  claim @are_promises(result, predictors)
+  claim if @has_no_steps() { @are_exact(result, predictors) }
+  claim @are_in_order(result)
+  claim @are_multiples_above(result, predictors)
+
   exact = @exact_promises(predictors)
-  if @steps.all(step => step is none) { return exact }
+  if @steps.all(step => step is none) {
+    proof no_steps_change_nothing(self, exact)
+    return exact
+  }
+
+  stepped = @in_steps(exact)
+  proof steps_never_shorten(self, stepped, exact, predictors)
+  stepped
+}
+
+fn Quoter.in_steps(self, exact: [Promise]) -> List<Promise> {
+  proved require exact.size == @steps.size
+
+  claim @are_stepped(result, exact)
 
   rounded = List.filled_by(exact.size, at => multiples.round_up(exact[at].time, @steps[at]))
   if stepping.is_in_order(rounded, @ranking) {
-    return List.filled_by(exact.size, at => Promise { ..exact[at], time: rounded[at] })
+    promises = List.filled_by(exact.size, at => Promise { ..exact[at], time: rounded[at] })
+    proof rounding_is_enough(self, promises, exact, rounded)
+    return promises
   }
 
   times = stepping.put_in_order(rounded, @common_steps, @ranking)
-  List.filled_by(exact.size, at => Promise {
+  promises = List.filled_by(exact.size, at => Promise {
     time: times[at],
     is_raised: exact[at].is_raised or times[at].compare(rounded[at]) > 0,
   })
+
+  proof shortest_times_are_stepped(self, promises, exact, rounded, times)
+  promises
 }
 
 // The promises as they are without steps.
 fn Quoter.exact_promises(self, predictors: [Fraction]) -> List<Promise> {
-  claim @are_promises(result, predictors)
+  claim @are_exact(result, predictors)
   claim @are_in_order(result)
 
   figures = List.filled_by(@margins.size, at => @figure(at, predictors))
@@ -257,7 +309,7 @@ fn Quoter.exact_promises(self, predictors: [Fraction]) -> List<Promise> {
     Promise { time, is_raised: time.compare(figures[at]) > 0 }
   })
 
-  prove every at, promise in promises { @is_promise(promise, at, predictors) } by {
+  prove every at, promise in promises { @is_exact(promise, at, predictors) } by {
     leader_is_promised(self, leaders[at], at, figures, predictors)
   }
 
@@ -303,7 +355,7 @@ spec fn Quoter.own_figure(self, at: Int, predictors: [Fraction]) -> Ratio {
 }
 
 // The largest own figure among the percentiles that are no higher than the one at this position.
-spec fn Quoter.promised(self, at: Int, predictors: [Fraction]) -> Ratio {
+spec fn Quoter.exact_time(self, at: Int, predictors: [Fraction]) -> Ratio {
   @own_figure(@largest_of_first(@margins.size, at, predictors), predictors)
 }
 
@@ -317,14 +369,73 @@ spec fn Quoter.largest_of_first(self, count: Int, at: Int, predictors: [Fraction
   if is_larger and not is_less(@percentile(at), @percentile(next)) { next } else { best }
 }
 
-spec fn Quoter.are_promises(self, promises: [Promise], predictors: [Fraction]) -> Bool {
+spec fn Quoter.are_exact(self, promises: [Promise], predictors: [Fraction]) -> Bool {
   promises.size == @margins.size
-    and every at, promise in promises { @is_promise(promise, at, predictors) }
+    and every at, promise in promises { @is_exact(promise, at, predictors) }
 }
 
-spec fn Quoter.is_promise(self, promise: Promise, at: Int, predictors: [Fraction]) -> Bool {
-  promise.time.value().same_as(@promised(at, predictors))
+spec fn Quoter.is_exact(self, promise: Promise, at: Int, predictors: [Fraction]) -> Bool {
+  promise.time.value().same_as(@exact_time(at, predictors))
     and promise.is_raised == @own_figure(at, predictors).is_below(promise.time.value())
+}
+
+spec fn Quoter.has_no_steps(self) -> Bool {
+  every step in @steps { step is none }
+}
+
+// The time that `quote` gives. Its claims say what that is.
+spec fn Quoter.promised(self, at: Int, predictors: [Fraction]) -> Ratio {
+  claim not result.is_below(@exact_time(at, predictors))
+
+  if @promises(predictors) returns promises {
+    if 0 <= at < promises.size { return promises[at].time.value() }
+  }
+
+  @exact_time(at, predictors)
+}
+
+spec fn Quoter.are_promises(self, promises: [Promise], predictors: [Fraction]) -> Bool {
+  any exact: List<Promise> {
+    @are_exact(exact, predictors) and @are_stepped(promises, exact)
+  }
+}
+
+// The promises are the exact ones rounded up, if those are in order. In any case they're the
+// shortest multiples that are in order, and one that's above its own rounding is raised.
+spec fn Quoter.are_stepped(self, promises: [Promise], exact: [Promise]) -> Bool {
+  promises.size == exact.size == @steps.size
+    and (if @rounding_keeps_order(exact) {
+      every at, promise in promises { promise.time.value().same_as(@rounded(at, exact)) }
+    })
+    and stepping.are_shortest(times_of(promises), times_of(exact), @steps, @ranking)
+    and every at, promise in promises {
+      promise.is_raised
+        == (exact[at].is_raised or @rounded(at, exact).is_below(promise.time.value()))
+    }
+}
+
+spec fn times_of(promises: [Promise]) -> [Fraction] { promises.map(promise => promise.time) }
+
+spec fn Quoter.rounded(self, at: Int, exact: [Promise]) -> Ratio {
+  if not (0 <= at < exact.size == @steps.size) { return Ratio.of(0) }
+  multiples.rounded(exact[at].time, @steps[at])
+}
+
+spec fn Quoter.rounding_keeps_order(self, exact: [Promise]) -> Bool {
+  every higher in 0..@margins.size {
+    every lower in 0..@margins.size {
+      if not is_less(@percentile(higher), @percentile(lower)) {
+        not @rounded(higher, exact).is_below(@rounded(lower, exact))
+      }
+    }
+  }
+}
+
+spec fn Quoter.are_multiples_above(self, promises: [Promise], predictors: [Fraction]) -> Bool {
+  promises.size == @steps.size and every at, promise in promises {
+    is_multiple(promise.time, @steps[at])
+      and not promise.time.value().is_below(@exact_time(at, predictors))
+  }
 }
 
 // Equal percentiles are each no higher than the other, so their promises have to be equal.
@@ -397,4 +508,11 @@ spec fn Quoter.names_shortage(self, problem: TripProblem) -> Bool {
     and (any fit in @fitted.fits { fit.percentile == highest })
     and (every fit in @fitted.fits { not is_less(highest, fit.percentile) })
     and margins.is_fewest(needed.value(), highest)
+}
+
+spec fn names_first_bad_step(problem: StepProblem, steps: [Fraction?]) -> Bool {
+  problem is :step_not_positive(at)
+    and at < steps.size
+    and not is_step(steps[at])
+    and every step in steps[..at] { is_step(step) }
 }

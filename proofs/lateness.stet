@@ -15,6 +15,9 @@ proof fn late_trips_exceed_margin(quoter: Quoter, at: Int, trips: [Observation])
     late_trips_exceed_margin(quoter, at, trips[..trips.size - 1])
     own = quoter.own_figure(at, trip.predictors)
     search_finds_largest(quoter, quoter.margins.size, at, trip.predictors)
+    exact = quoter.exact_time(at, trip.predictors)
+    prove not exact.is_below(own)
+    ratio.order_is_linear(quoter.promised(at, trip.predictors), exact, own)
     prove not quoter.promised(at, trip.predictors).is_below(own)
     ratio.order_is_linear(quoter.promised(at, trip.predictors), own, trip.outcome.value())
     prove own.is_below(trip.outcome.value()) == amount.is_below(residual(fit, trip))
@@ -30,4 +33,18 @@ proof fn margin_keeps_share(quoter: Quoter, at: Int, trips: [Observation]) {
   share = quoter.percentile(at).value()
   rank = margins.exact_rank(quoter.percentile(at), trips.size)
   prove rank * share.bottom >= share.top * trips.size
+}
+
+// Steps that are set after the margins keep the share too.
+pub proof fn steps_keep_share(quoter: Quoter, trips: [Observation], steps: [Fraction?]) {
+  claim if quoter.with_margins(trips) returns adjusted
+      and adjusted.with_steps(steps) returns stepped {
+    every at in 0..stepped.margins.size { stepped.is_seldom_late(at, trips) }
+  }
+
+  if quoter.with_margins(trips) returns adjusted and adjusted.with_steps(steps) returns stepped {
+    prove every at in 0..stepped.margins.size { stepped.is_seldom_late(at, trips) } by {
+      margin_keeps_share(stepped, at, trips)
+    }
+  }
 }

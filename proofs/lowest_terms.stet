@@ -28,3 +28,19 @@ proof fn equal_values_have_one_denominator(a: Fraction, b: Fraction) {
   gcd_scales(a.numerator.magnitude.value(), a.denominator.value(), b.denominator.value())
   gcd_scales(b.numerator.magnitude.value(), b.denominator.value(), a.denominator.value())
 }
+
+// However else a fraction is written, its denominator is a factor of the bottom.
+internal proof fn denominator_divides(number: Fraction, top: Int, bottom: Int) {
+  require whole.is_gcd_right(),
+    number.numerator.value() * bottom == top * number.denominator.value()
+
+  claim bottom / number.denominator.value() * number.denominator.value() == bottom
+
+  (p, q) = (number.numerator.magnitude.value(), number.denominator.value())
+  if bottom != 0 {
+    prove p * bottom.abs() == top.abs() * q
+    gcd_scales(p, q, bottom.abs())
+    gcd_scales(top.abs(), bottom.abs(), q)
+    prove bottom.abs() == whole.euclid(top.abs(), bottom.abs()) * q
+  }
+}

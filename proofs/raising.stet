@@ -40,13 +40,13 @@ proof fn leader_is_promised(
     figure.value().same_as(quoter.own_figure(each, predictors))
   }
 
-  claim figures[leader].value().same_as(quoter.promised(at, predictors))
+  claim figures[leader].value().same_as(quoter.exact_time(at, predictors))
   claim is_less(figures[at], figures[leader])
     == quoter.own_figure(at, predictors).is_below(figures[leader].value())
 
   search_finds_largest(quoter, quoter.margins.size, at, predictors)
   best = quoter.largest_of_first(quoter.margins.size, at, predictors)
-  (time, promised) = (figures[leader].value(), quoter.promised(at, predictors))
+  (time, promised) = (figures[leader].value(), quoter.exact_time(at, predictors))
   ratio.order_ignores_spelling(
     time,
     quoter.own_figure(leader, predictors),
