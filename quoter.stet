@@ -265,10 +265,7 @@ fn Quoter.promises(self, predictors: [Fraction]) -> List<Promise> {
   claim @are_multiples_above(result, predictors)
 
   exact = @exact_promises(predictors)
-  if @steps.all(step => step is none) {
-    proof no_steps_change_nothing(self, exact)
-    return exact
-  }
+  if @steps.all(step => step is none) { return exact }
 
   stepped = @in_steps(exact)
   proof steps_never_shorten(self, stepped, exact, predictors)

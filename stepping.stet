@@ -36,12 +36,11 @@ internal fn is_in_order(times: [Fraction], ranking: Ranking) -> Bool {
   claim result == are_in_order(times, ranking)
 
   for place in 1..ranking.order.size {
+    // Only neighbors are compared, since the order of every other pair follows from theirs.
     invariant every done in 1..place { follows(done - 1, done, times, ranking) }
 
     (before, next) = (ranking.order[place - 1], ranking.order[place])
     side = times[before].compare(times[next])
-    proof reaches_rise(before, next, ranking)
-    proof reaches_rise(next, before, ranking)
     if side > 0 or side < 0 and ranking.reaches[before] == ranking.reaches[next] { return false }
   }
 

@@ -48,8 +48,6 @@ internal proof fn rounding_is_least(
       prove not exact.is_below(rounded(number, step))
       ratio.order_ignores_spelling(other.value(), exact, multiple.value(), rounded(number, step))
     }
-  } else {
-    ratio.order_ignores_spelling(other.value(), other.value(), multiple.value(), number.value())
   }
 }
 
@@ -61,12 +59,6 @@ internal proof fn multiples_ignore_spelling(number: Fraction, other: Fraction, s
   if step is some(size) and number.value().same_as(other.value()) {
     prove every count: Count {
       if is_times(number, count.value, size) { is_times(other, count.value, size) }
-    } by {
-      ratio.sameness_carries(
-        other.value(),
-        number.value(),
-        Ratio.of(count.value).times(size.value()),
-      )
     }
   }
 }
@@ -100,18 +92,7 @@ proof fn steps_meet(a: Fraction, b: Fraction, quotient: Fraction, common: Fracti
 
   (p, q) = (quotient.numerator.value(), quotient.denominator.value())
   ratio.signs_agree(common.value(), Ratio.of(q).times(a.value()))
-  prove is_step(common)
   prove is_times(common, p, b)
-  prove every number: Fraction {
-    every count: Count {
-      if is_times(number, count.value, common) { is_multiple(number, a) and is_multiple(number, b) }
-    }
-  } by {
-    counts_multiply(number, count.value, common, q, a)
-    counts_multiply(number, count.value, common, p, b)
-    count_shows_multiple(number, Count { value: count.value * q }, a)
-    count_shows_multiple(number, Count { value: count.value * p }, b)
-  }
 
   if whole.is_gcd_right() {
     prove every number: Fraction {
@@ -126,7 +107,6 @@ proof fn steps_meet(a: Fraction, b: Fraction, quotient: Fraction, common: Fracti
       counts_agree(number, of_a.value, a, of_b.value, b, quotient)
       fraction.denominator_divides(quotient, of_b.value, of_a.value)
       counts_multiply(number, of_a.value / q, common, q, a)
-      count_shows_multiple(number, Count { value: of_a.value / q }, common)
     }
   }
 }

@@ -17,7 +17,6 @@ proof fn reaches_rise(lower: Int, higher: Int, ranking: Ranking) {
     == (ranking.reaches[higher] < ranking.reaches[lower])
 
   prove ranking.order[place_of(lower, ranking)] == lower
-  prove place_of(lower, ranking) < ranking.reaches[lower]
 
   last = ranking.order[ranking.reaches[lower] - 1]
   fraction.order_is_linear(
@@ -47,12 +46,10 @@ proof fn following_carries(earlier: Int, later: Int, times: [Fraction], ranking:
 
   if earlier < later {
     following_carries(earlier, later - 1, times, ranking)
-    prove follows(later - 1, later, times, ranking)
     (a, b, c) = (ranking.order[earlier], ranking.order[later - 1], ranking.order[later])
     reaches_rise(a, b, ranking)
     reaches_rise(b, c, ranking)
     fraction.order_is_linear(times[a], times[b], times[c])
-    fraction.order_is_linear(times[c], times[b], times[a])
   }
 }
 
@@ -71,7 +68,6 @@ proof fn neighbors_settle_order(times: [Fraction], ranking: Ranking) {
   } by {
     (a, b) = (place_of(lower, ranking), place_of(higher, ranking))
     following_carries(min(a, b), max(a, b), times, ranking)
-    reaches_rise(lower, higher, ranking)
     reaches_rise(higher, lower, ranking)
   }
 }
@@ -118,8 +114,6 @@ proof fn lifting_rises(
   claim not is_less(so_far[later], so_far[earlier])
   claim not is_less(so_far[later], times[ranking.order[earlier]])
 
-  prove is_lifted(so_far, later, times, common, ranking)
-
   own = times[ranking.order[later]]
   floor = if later > 0 and is_less(own, so_far[later - 1]) { so_far[later - 1] } else { own }
   multiples.rounding_is_a_multiple_above(floor, common[later], so_far[later])
@@ -127,8 +121,6 @@ proof fn lifting_rises(
   if earlier < later {
     lifting_rises(earlier, later - 1, so_far, times, common, ranking)
     fraction.order_is_linear(so_far[later], floor, so_far[later - 1])
-    fraction.order_is_linear(so_far[later], so_far[later - 1], so_far[earlier])
-    fraction.order_is_linear(so_far[later], so_far[later - 1], times[ranking.order[earlier]])
   }
 }
 
@@ -152,8 +144,6 @@ proof fn allowed_times_fit(
   } by {
     prove ranking.order[place_of(at, ranking)] == at
     prove not is_less(ranking.percentiles[last], ranking.percentiles[at])
-    prove not is_less(ranking.percentiles[at], ranking.percentiles[last])
-    prove not is_less(others[last], others[at]) and not is_less(others[at], others[last])
     multiples.multiples_ignore_spelling(others[at], others[last], step)
   }
 }
@@ -173,13 +163,10 @@ proof fn lifting_is_least(
 
   claim not is_less(others[ranking.order[place]], so_far[place])
 
-  prove is_lifted(so_far, place, times, common, ranking)
-
   (own, other) = (times[ranking.order[place]], others[ranking.order[place]])
   floor = if place > 0 and is_less(own, so_far[place - 1]) { so_far[place - 1] } else { own }
   if place > 0 {
     lifting_is_least(place - 1, others, so_far, times, steps, common, ranking)
-    prove not is_less(other, others[ranking.order[place - 1]])
     fraction.order_is_linear(other, others[ranking.order[place - 1]], so_far[place - 1])
   }
 

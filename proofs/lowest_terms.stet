@@ -41,6 +41,5 @@ internal proof fn denominator_divides(number: Fraction, top: Int, bottom: Int) {
     prove p * bottom.abs() == top.abs() * q
     gcd_scales(p, q, bottom.abs())
     gcd_scales(top.abs(), bottom.abs(), q)
-    prove bottom.abs() == whole.euclid(top.abs(), bottom.abs()) * q
   }
 }

@@ -105,14 +105,6 @@ proof fn rounding_is_enough(
   shortest_times_are_stepped(quoter, promises, exact, rounded, rounded)
 }
 
-proof fn no_steps_change_nothing(quoter: Quoter, exact: [Promise]) {
-  require quoter.has_no_steps(), quoter.are_in_order(exact)
-
-  claim quoter.are_stepped(exact, exact)
-
-  rounding_is_enough(quoter, exact, exact, times_of(exact))
-}
-
 proof fn steps_never_shorten(
   quoter: Quoter,
   promises: [Promise],
