@@ -61,34 +61,44 @@ fn main() {
     trip(1, 10), trip(2, 13), trip(3, 20), trip(4, 19), trip(5, 24),
     trip(6, 25), trip(2, 18), trip(4, 27), trip(1, 11),
   ]
-  quoter = fitted.with_margins(recent)
-  Console.print("add {quoter.margins[1].amount} minutes")  // add 2 minutes
+  adjusted = fitted.with_margins(recent)
+  Console.print("add {adjusted.margins[1].amount} minutes")  // add 2 minutes
+
+  // Promise the 50th in whole minutes, and the 90th in five-minute slots.
+  quoter = adjusted.with_steps([Fraction.from_int(1), Fraction.from_int(5)])
 
   // Quote.
   quote = quoter.quote([Fraction.from_int(7)])
-  minutes = quote.promises[1].time
-  Console.print("promise {minutes.to_fixed(0, :ceiling)} minutes")  // promise 42 minutes
+  Console.print("promise {quote.promises[1].time} minutes")  // promise 45 minutes
   Console.print("out of range: {quote.out_of_range}")  // out of range: [0]
 
   // Score.
-  slow = quoter.score([trip(2, 15), trip(3, 25), trip(5, 28)])[1]
+  slow = quoter.score([trip(2, 15), trip(3, 26), trip(5, 35)])[1]
   Console.print("{slow.on_time} on time, late: {slow.late}")  // 2 on time, late: [1]
 }
 ```
 
 **The recent trips should be ones that weren't fitted.** A fit lies closer to its own observations than to new trips, so margins that are set by those come out too hopeful.
 
-`Quoter(observations, percentiles, has_intercept = true)` takes what `fit` takes, and fails with the same `Problem`. Margins, promises and scores come one for each percentile, in the order that you gave them.
+`Quoter(observations, percentiles, has_intercept = true)` takes what `fit` takes, and fails with the same `Problem`. Margins, steps, promises and scores come one for each percentile, in the order that you gave them.
 
 | Name | What it is |
 |-|-|
 | `quoter.report()` | The `Report` that `fit` gives |
 | `quoter.margins` | Each `Margin { amount, trip }`, where `trip` is the position of the earliest recent trip with that difference. They start as 0 and none |
-| `quoter.with_margins(trips)` | A new quoter with the same fits and ranges, whose margins replace any earlier ones. With m trips, a margin is the k-th smallest of outcome minus prediction, where k is the percentile times (m + 1), rounded up |
+| `quoter.with_margins(trips)` | A new quoter with the same fits, ranges and steps, whose margins replace any earlier ones. With m trips, a margin is the k-th smallest of outcome minus prediction, where k is the percentile times (m + 1), rounded up |
+| `quoter.steps` | Each step, as a `Fraction?`. They start as none |
+| `quoter.with_steps(steps)` | A new quoter with the same fits, ranges and margins, whose steps replace any earlier ones. Each entry is a number above 0, or none for no rounding |
 | `quoter.quote(predictors)` | A `Quote { promises, out_of_range }` |
-| `quote.promises` | Each `Promise { time, is_raised }`. A percentile's own figure is its prediction plus its margin. `time` is the largest own figure among the percentiles no higher than it, and is raised if it's strictly above its own |
+| `quote.promises` | Each `Promise { time, is_raised }`. A percentile's own figure is its prediction plus its margin. `time` is the largest own figure among the percentiles no higher than it, and is raised if it's strictly above its own. It's then rounded up to a whole multiple of any step, which isn't raising. Up is toward greater numbers, so -7 in steps of 5 is -5 |
 | `quote.out_of_range` | The positions, in rising order, of the predictors that are strictly below the least or above the greatest in the fitted observations. Such a trip is still quoted |
-| `quoter.score(trips)` | Each `Score { on_time, late, loss }` of the promises that `quote` gives: how many trips were on time, the positions of the late ones in rising order, and the lopsided error. A trip that exactly meets its promise is on time |
+| `quoter.score(trips)` | Each `Score { on_time, late, loss }` of the promises that `quote` gives, steps included: how many trips were on time, the positions of the late ones in rising order, and the lopsided error. A trip that exactly meets its promise is on time |
+
+**Promises stay in order, whatever the steps.** Where rounding alone would put a higher percentile below a lower one, the higher goes up to its next multiple that isn't below, and counts as raised. So 61/5 and 16, in steps of 10 and 3, become 20 and 21. With no step, it goes up to the lower one's promise. Copies of a percentile get one promise, which is a multiple of each of their steps, so give them the same step: in steps of 1 and 1.01, 16 becomes 101.
+
+`with_steps` fails with a `StepProblem`:
+- `:wrong_step_count(needed)`, unless there's one entry for each percentile.
+- Otherwise `:step_not_positive(position)`, for the first step that's 0 or less.
 
 `quote`, `with_margins` and `score` fail with a `TripProblem`:
 - `:wrong_predictor_count(needed)`, if the trip to be quoted has the wrong number of predictors.
@@ -102,6 +112,8 @@ Ratios whose denominators differ from row to row, such as speeds, take about 2 s
 
 A quote's time doesn't grow with the number of trips. Setting margins and scoring take time about in proportion to trips times percentiles. For one percentile and a million trips with one predictor, each takes about a second. If the outcomes are speeds, margins take 2 seconds and scoring 10. Ratios in the predictors make every number longer: with four of them, 100,000 trips take 3 and 7 seconds a percentile.
 
+With one predictor, whole steps add about a quarter to a quote's time, and almost nothing to a score's. A trip whose roundings are out of order takes up to twice as long to quote.
+
 ## What's proved, checked and tested
 The proofs take the claims of `big` and the standard library as given.
 
@@ -112,7 +124,7 @@ The proofs take the claims of `big` and the standard library as given.
 
 `with_margins` likewise checks that it picked the k-th smallest difference, and panics otherwise. It's proved that any margins you get keep these rules:
 - Each is the k-th smallest difference, and names the earliest trip that has it.
-- Of the trips that set the margins, the share that's late for a percentile's promise is at most the rest. Nothing is proved of later trips, so score those.
+- Of the trips that set the margins, the share that's late for a percentile's promise is at most the rest, whether steps are set before the margins or after. Nothing is proved of later trips, so score those.
 
 It's also proved that every call of `fit` ends, however many ties the data has. That too rests on a check: the pivoting panics sooner than return to the same supporting observations, and there are only so many choices of those. Each division that should leave no remainder is checked as well, and the proofs below rely on that.
 
@@ -124,8 +136,13 @@ It's also proved that every call of `fit` ends, however many ties the data has. 
 - Every crossing is reported once, in order of `row`, `lower` and `higher`, and everything that's reported is a crossing.
 - Two fits are `==` just when their percentiles, coefficients, supports and losses are.
 - `predict` is exactly the intercept plus each predictor times its slope.
-- A new quoter has the report that `fit` gives, margins of 0 that no trip sets, and each predictor's least and greatest fitted value as its range. Setting margins changes nothing but the margins.
-- Each promise is exactly the largest own figure among the percentiles no higher than it, and is raised just when it's above its own. For any trip, a higher percentile's promise is never below a lower one's, and equal percentiles' promises have equal values.
+- A new quoter has the report that `fit` gives, margins of 0 that no trip sets, no steps, and each predictor's least and greatest fitted value as its range. Setting margins changes nothing but the margins, and setting steps nothing but the steps.
+- Without steps, each promise is exactly the largest own figure among the percentiles no higher than it, and is raised just when it's above its own.
+- With steps, each is exactly that promise rounded up, wherever those roundings are in order. It's raised just when it was without steps, or is above its own rounding.
+- For any trip, a promise is a whole multiple of any step that it has, and is no shorter than without steps.
+- For any trip and any steps, a higher percentile's promise is never below a lower one's, and equal percentiles' promises have equal values.
+- The promises are the shortest that keep the two rules just above. This supposes that `big`'s gcd is right, which is only tested.
+- Steps are refused just when the list has the wrong length or a step isn't above 0. The `StepProblem` carries the number needed, or else the first such position.
 - A quote lists just the predictors that are outside their ranges, in rising order.
 - A score's count, late positions and loss are exactly those of the quoted promises.
 - Trips are refused just when one has the wrong number of predictors, or too few are given for margins. The `TripProblem` carries the first such trip and the number needed, or else the highest percentile and the fewest trips that would do.
@@ -137,7 +154,7 @@ The shares, the zero residuals, `loss` and the crossings are stated of your own 
 **Only tested.**
 - That valid input gets a fit, and not a panic. Fits are compared with a model that tries every plane, which also covers the choice among equally good planes.
 - In particular, that tied data never brings back the same supporting observations. Each pivot on ties is compared with the one on the same data with its ties really broken, and has to make progress there. test/large.stet fits up to 50,000 tied rows.
-- That a quoter refuses what `fit` refuses, and that its calls end and don't panic, whatever the trips. Margins, quotes and scores are compared with a plain model.
-- Time and memory. A row's memory doesn't grow with the number of rows, wherever the denominators are, and test/growth.stet limits the time for 40,000 ratios and for 999 percentiles. test/quoting_growth.stet limits a quoter's time for 100,000 trips and for 999 percentiles.
-- The wording of each `Problem` and `TripProblem`, and which `Problem` you get when several things are wrong.
+- That a quoter refuses what `fit` refuses, and that its calls end and don't panic, whatever the trips and steps. Margins, quotes and scores are compared with a plain model.
+- Time and memory. A row's memory doesn't grow with the number of rows, wherever the denominators are, and test/growth.stet limits the time for 40,000 ratios and for 999 percentiles. test/quoting_growth.stet limits a quoter's time for 100,000 trips, for 999 percentiles and with steps.
+- The wording of each `Problem`, `TripProblem` and `StepProblem`, and which `Problem` you get when several things are wrong.
 - A `Fraction`'s reading, printing and rounding, and `from_decimal`.
