@@ -115,46 +115,49 @@ A quote's time doesn't grow with the number of trips. Setting margins and scorin
 With one predictor, whole steps add about a quarter to a quote's time, and almost nothing to a score's. A trip whose roundings are out of order takes up to twice as long to quote.
 
 ## What's proved, checked and tested
-The proofs take the claims of `big` and the standard library as given.
+The proofs take the claims of `big` and the standard library as given. They say what a call returns or refuses. That a call doesn't panic, and how long it takes, are only tested.
 
-**Checked on every call.** `fit` panics sooner than return a fit that breaks one of these rules. It's proved that no fit gets past those checks without keeping them:
-- No other plane has a smaller lopsided error.
+**Checked on every call.** `fit` and `with_margins` check their own answers, and panic if one is wrong. It's proved that an answer that passes keeps these rules:
+- No other plane has a smaller lopsided error than a fit.
 - With an intercept, the share of observations strictly below a fit is at most its percentile, and the share strictly above is at most the rest.
 - A fit has a different supporting observation for each coefficient, and their residuals are exactly zero.
+- Each margin is the k-th smallest of outcome minus prediction, and names the earliest trip with that difference.
+- Of the trips that set the margins, the share that's late for a promise is at most the rest: a tenth, for the 90th. That holds whether steps are set before the margins or after. Nothing is proved of later trips, so score those.
 
-`with_margins` likewise checks that it picked the k-th smallest difference, and panics otherwise. It's proved that any margins you get keep these rules:
-- Each is the k-th smallest difference, and names the earliest trip that has it.
-- Of the trips that set the margins, the share that's late for a percentile's promise is at most the rest, whether steps are set before the margins or after. Nothing is proved of later trips, so score those.
+`fit` also checks that its pivoting never comes back to the same supporting observations, and panics if it does. So it's proved that every call of `fit` ends, however many ties the data has, but not that it ends soon.
 
-It's also proved that every call of `fit` ends, however many ties the data has. That too rests on a check: the pivoting panics sooner than return to the same supporting observations, and there are only so many choices of those. Each division that should leave no remainder is checked as well, and the proofs below rely on that.
-
-**Proved, for calls that don't panic.**
-- There's a fit for each percentile, in order.
-- Input is refused just when something is wrong with it. The `Problem` carries a percentile that's out of range, a row whose length differs from row 0's, the right count, or the first dependent predictor.
+**Proved of fits.**
+- There's a fit for each percentile, in the order that you gave them.
+- Input is refused just when something is wrong with it. The `Problem` names something that really is wrong, and a dependent predictor is the first one.
 - The support pins the plane: no other plane passes through all of its observations.
 - `loss` is exactly the fit's lopsided error on your observations.
-- Every crossing is reported once, in order of `row`, `lower` and `higher`, and everything that's reported is a crossing.
+- Every crossing at your observations is reported once, in order of `row`, `lower` and `higher`, and nothing else is.
 - Two fits are `==` just when their percentiles, coefficients, supports and losses are.
 - `predict` is exactly the intercept plus each predictor times its slope.
-- A new quoter has the report that `fit` gives, margins of 0 that no trip sets, no steps, and each predictor's least and greatest fitted value as its range. Setting margins changes nothing but the margins, and setting steps nothing but the steps.
-- Without steps, each promise is exactly the largest own figure among the percentiles no higher than it, and is raised just when it's above its own.
-- With steps, each is exactly that promise rounded up, wherever those roundings are in order. It's raised just when it was without steps, or is above its own rounding.
-- For any trip, a promise is a whole multiple of any step that it has, and is no shorter than without steps.
-- For any trip and any steps, a higher percentile's promise is never below a lower one's, and equal percentiles' promises have equal values.
-- The promises are the shortest that keep the two rules just above. This supposes that `big`'s gcd is right, which is only tested.
-- Steps are refused just when the list has the wrong length or a step isn't above 0. The `StepProblem` carries the number needed, or else the first such position.
-- A quote lists just the predictors that are outside their ranges, in rising order.
-- A score's count, late positions and loss are exactly those of the quoted promises.
-- Trips are refused just when one has the wrong number of predictors, or too few are given for margins. The `TripProblem` carries the first such trip and the number needed, or else the highest percentile and the fewest trips that would do.
-- A `Fraction`'s `add`, `sub`, `mul`, `div` and `compare` are exact, and so are `from_int`, `from_integer`, `from_ratio` and `percent`. `div` and `from_ratio` return none just for a divisor of 0.
-- Every `Fraction` is in lowest terms, and so `==` is true just for equal values. This supposes that `big`'s gcd is right, which is only tested.
 
-The shares, the zero residuals, `loss` and the crossings are stated of your own numbers, and of what `predict` returns. The least error, the pinning and dependent predictors are stated of your observations scaled to whole numbers. It's proved that the scaling loses nothing, and that the coefficients you get are exactly those of the plane that was checked.
+**Proved of quoters.**
+- A new quoter has the report that `fit` gives, margins of 0 and no steps. Setting margins changes only the margins, and setting steps only the steps.
+- Without steps, a promise is exactly the largest prediction plus margin among the percentiles no higher than it. It's raised just when that's above its own prediction plus margin.
+- With steps, each promise is the one without steps, rounded up to any step that it has. The exception is a trip whose promises would then be out of order. It gets the shortest promises that keep the next two rules.
+- A promise is a whole multiple of any step that it has, and is never shorter than without steps.
+- A higher percentile's promise is never below a lower one's, and equal percentiles get equal promises.
+- Rounding up isn't raising. Steps make a promise count as raised only where it has to go past its own rounding to stay in order. One that was raised without steps is still raised.
+- A quote lists just the predictors that are below the least or above the greatest in the fitted observations, in rising order.
+- A score's count, late positions and loss are exactly those of the quoted promises.
+- Steps are refused just when the list has the wrong length or a step isn't above 0. The `StepProblem` gives the number needed, or else the first such position.
+- Trips are refused just when one has the wrong number of predictors, or too few are given for margins. The `TripProblem` gives the first such trip and the number needed, or else the highest percentile and the fewest trips that would do. That last number is proved exact only where it fits in an `Int`.
+
+**Proved of fractions.**
+- `add`, `sub`, `mul`, `div` and `compare` are exact, and so are `from_int`, `from_integer`, `from_ratio` and `percent`. `div` and `from_ratio` return none just for a divisor of 0.
+- Every `Fraction` is in lowest terms, so `==` is true just for equal values.
+
+Two of these proofs suppose that `big` finds greatest common divisors correctly, which is only tested: that fractions are in lowest terms, and that promises in steps are the shortest possible.
 
 **Only tested.**
-- That valid input gets a fit, and not a panic. Fits are compared with a model that tries every plane, which also covers the choice among equally good planes.
+- That valid input gets a fit, and not a panic. Fits are compared with a model that tries every plane.
 - In particular, that tied data never brings back the same supporting observations. Each pivot on ties is compared with the one on the same data with its ties really broken, and has to make progress there. test/large.stet fits up to 50,000 tied rows.
+- Which of several equally good planes you get, and that the choice doesn't depend on the order of the rows or on the other percentiles.
 - That a quoter refuses what `fit` refuses, and that its calls end and don't panic, whatever the trips and steps. Margins, quotes and scores are compared with a plain model.
-- Time and memory. A row's memory doesn't grow with the number of rows, wherever the denominators are, and test/growth.stet limits the time for 40,000 ratios and for 999 percentiles. test/quoting_growth.stet limits a quoter's time for 100,000 trips, for 999 percentiles and with steps.
+- Time and memory. A row's memory doesn't grow with the number of rows, wherever the denominators are, and test/growth.stet limits the time for 40,000 ratios and for 999 percentiles. test/quoting_growth.stet limits a quoter's time for 100,000 trips, for 999 percentiles and with steps. A percentile very near 0 or 1 can take far longer than "Speed" says, as REVIEWS.md shows.
 - The wording of each `Problem`, `TripProblem` and `StepProblem`, and which `Problem` you get when several things are wrong.
 - A `Fraction`'s reading, printing and rounding, and `from_decimal`.
