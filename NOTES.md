@@ -1,8 +1,7 @@
 # Notes
 
 ## Open questions about the spec
-1. **Should a promise go past its own rounding to stay in order?** Rounding each promise by itself can break rule 10. On the README's trips, with steps of 10 and 1, the 50th at 2 km would be 20 and the 90th 16. For now rule 10 wins, on just such trips: the 90th is 20 too, and counts as raised. That can happen to a percentile with no step as well. The other choice is to refuse such steps.
-2. **Should a repeated percentile be allowed two different steps?** Rules 10 and 12 then need a multiple of both, so for now 16 in steps of 4 and 5 is 20 for both copies. That can be far off: in steps of 1 and 1.01, it's 101.
+None.
 
 ## Rules that must always hold
 1. No other plane has a smaller lopsided error than the fit that I get.
@@ -36,5 +35,6 @@
 - A margin may be negative, and applies without an intercept too. So a promise can be below 0.
 - Scoring no trips gives none on time, none late and an error of 0.
 - With no percentiles, a quoter still checks trips and reports ranges, and any number of trips will set its margins.
-- Where rounding alone would break rule 10, the promises are the shortest that keep rules 10, 12 and 13. One that ends up above its own rounding counts as raised.
-- If one copy of a repeated percentile has a step and another has none, both get the rounded promise.
+- Where rounding alone would break rule 10, the promises are the shortest that keep rules 10, 12 and 13, even for a percentile with no step. One that ends up above its own rounding counts as raised.
+- Copies of a percentile may have different steps, and get one promise that's a multiple of each. If one copy has a step and another has none, both get the rounded promise.
+- Any trips may set the margins, even the fitted ones.
