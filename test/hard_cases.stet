@@ -1,0 +1,47 @@
+// Data that's hard to fit quickly, at full size and with known answers.
+import quantile { Fit, Observation }
+import ./timing { Job, race, ratio, whole }
+
+const least_limit = 5s
+
+data WrongAnswer { found: Text, expected: Text }
+
+type Draws { latest: Int = 1 }
+
+fn Draws.below(edit self, limit: Int) -> Int {
+  @latest = @latest * 48_271 % 2_147_483_647
+  @latest % limit
+}
+
+fn check(found: Str, expected: Str) {
+  if found != expected { fail WrongAnswer { found, expected } }
+}
+
+// The intercept, the first slope and the loss to 6 places, and the two ends of the support.
+fn outline(fit: Fit) -> Text {
+  figures = [fit.intercept, fit.slopes[0], fit.loss].map(n => n.to_fixed(6)).join(" ")
+  "{figures} {fit.support.first_items(3)} {fit.support.last_items(2)}"
+}
+
+fn try_mixed_places() {
+  var draws = Draws {}
+  rows = List.filled_by(2000, i => {
+    predictors = List.filled_by(40, _ => draws.below(100))
+    unit = 10.pow(i % 7)
+    outcome = ratio(predictors.sum() * unit + draws.below(100 * unit), unit)
+    Observation { predictors: predictors.map(whole), outcome }
+  })
+
+  million = whole(1_000_000)
+  scaled = rows.map(row => Observation { ..row, outcome: row.outcome.mul(million) })
+  (hard, quick) = race("mixed places", Job(rows, "0.9"), Job(scaled, "0.9"), least_limit)
+  (fit, scaled_fit) = (hard.fits[0], quick.fits[0])
+  check(outline(fit), "78.696759 0.980368 8907.866231 [2, 92, 158] [1773, 1975]")
+  check("{scaled_fit.support}", "{fit.support}")
+  check(
+    "{[scaled_fit.intercept, scaled_fit.loss] + scaled_fit.slopes}",
+    "{([fit.intercept, fit.loss] + fit.slopes).map(n => n.mul(million))}",
+  )
+}
+
+fn main() { try_mixed_places() }
