@@ -135,3 +135,29 @@ test "a step stops at the right row, however near the slope comes to 0" (seed: u
     }
   }
 }
+
+fn supports_on_the_way(dataset: Dataset, percentile: Fraction) -> List<List<Size>> {
+  rates = Rates(percentile)
+  var basis = Basis(dataset) catch _ { return [] }
+  var supports = List<List<Size>>()
+  loop {
+    supports.push(basis.pins.map(pin => pin.row))
+    position = Position(basis, basis.plane(dataset), dataset, rates)
+    tilt = best_tilt(basis, position, dataset, rates) else return supports
+    basis.swap(dataset, tilt.slot, stopping_row(tilt, basis, position, dataset, rates))
+  }
+}
+
+// A change of unit gives the rows different multipliers, which mustn't make the way any longer.
+test "the steps are the same whatever unit each column is in" (seed: u64) {
+  var rng = random.new(seed)
+  rows = model.random_rows(edit rng, 20, 4, 1000)
+  units = List.filled_by(4, _ => 1 + rng.below(1000))
+  converted = rows.map(row => {
+    observation_of(List.filled_by(4, at => number("{row[at]}/{units[at]}")))
+  })
+
+  percentile = Fraction.percent(1 + rng.below(99))
+  expect supports_on_the_way(Dataset(converted, true), percentile)
+    == supports_on_the_way(Dataset(observations_of(rows), true), percentile)
+}
