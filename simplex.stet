@@ -107,9 +107,10 @@ fn rate_on(side: Side, rates: Rates) -> Integer {
   }
 }
 
-// Returns the tilt that helps most, or none if the basis is the best.
+// Returns the tilt that helps most, or none if the basis is the best. A direction moves its pin's
+// scaled row by a fixed amount, so its slope takes that row's multiplier to compare with another's.
 fn best_tilt(basis: Basis, position: Position, dataset: Dataset, rates: Rates) -> Tilt? {
-  var best: Tilt? = none
+  var best: Tilt? = none, steepest = whole.one()
   for slot, pin in basis.pins {
     others = whole.dot(position.net_pull, pin.direction)
     own = dataset.weights.get(pin.row).mul(basis.determinant)
@@ -122,8 +123,8 @@ fn best_tilt(basis: Basis, position: Position, dataset: Dataset, rates: Rates) -
 
     for tilt in [raise, lower] {
       if not is_downhill(tilt.slope, tilt.direction) { continue }
-      if best is some(rival) and rival.slope.compare(tilt.slope) <= 0 { continue }
-      best = tilt
+      unscaled = tilt.slope.mul(dataset.rows[pin.row].multiplier)
+      if unscaled.compare(steepest) < 0 { (best, steepest) = (tilt, unscaled) }
     }
   }
 
