@@ -44,4 +44,26 @@ fn try_mixed_places() {
   )
 }
 
-fn main() { try_mixed_places() }
+fn speeds(count: Size) -> Job {
+  var draws = Draws {}
+  rows = List.filled_by(count, _ => {
+    predictors = List.filled_by(20, _ => ratio(1000 + draws.below(30_000), 300 + draws.below(3300)))
+    Observation { predictors, outcome: whole(draws.below(120)) }
+  })
+
+  Job(rows, "0.9")
+}
+
+fn try_ratios() {
+  (few, many) = (speeds(1000), speeds(5000))
+  fit = race("1,000 rows of ratios", few, few.rounded(), least_limit).0.fits[0]
+  check(outline(fit), "108.385357 0.049501 5343.168239 [63, 100, 176] [916, 923]")
+
+  larger = race("5,000 rows of ratios", many, many.rounded(), least_limit).0.fits[0]
+  check("{larger.intercept.to_fixed(6)} {larger.loss.to_fixed(6)}", "106.808225 26912.920673")
+}
+
+fn main() {
+  try_mixed_places()
+  try_ratios()
+}

@@ -30,6 +30,15 @@ pub fn race(name: Str, hard: Job, quick: Job, least_limit: Duration) -> (Report,
 
 fn Job.run(self) -> Report { Quoter(@observations, @percentiles).report() }
 
+pub fn Job.rounded(self) -> Job {
+  observations = @observations.map(each => Observation {
+    predictors: each.predictors.map(n => number(n.to_fixed(6))),
+    outcome: number(each.outcome.to_fixed(6)),
+  })
+
+  Job { ..self, observations }
+}
+
 pub fn number(text: Str) -> Fraction { Fraction.read(text) else panic("{text} is a number") }
 pub fn whole(n: Int) -> Fraction { Fraction.from_int(n) }
 pub fn ratio(top: Int, bottom: Int) -> Fraction { number("{top}/{bottom}") }
