@@ -1,0 +1,56 @@
+// Draws other data of the kinds in hard_cases.stet. However it's written or ordered, it has to take
+// about as long as its plainer twin.
+import quantile { Fraction, Observation }
+import random
+import ./timing { Job, race, ratio, whole }
+
+const least_limit = 1s
+
+// An `offset` is a ratio whose leading digits are the same in every row, as in a time of day.
+type Writing = mixed_places | speed | fine_speed | offset
+
+// With `on_planes`, a third of the rows lie exactly on each of three parallel planes.
+type Outcome = noisy | mostly_zero | on_planes
+
+fn written(edit rng: random.Rng, writing: Writing) -> Fraction {
+  match writing {
+    :mixed_places => {
+      unit = 10.pow(rng.below(13))
+      ratio(rng.below(100 * unit), unit)
+    }
+    :speed => ratio(1000 + rng.below(30_000), 300 + rng.below(3300))
+    :fine_speed => ratio(rng.below(30_000_000), 300_000 + rng.below(3_300_000))
+    :offset => ratio(rng.below(30_000), 300 + rng.below(3300)).add(whole(1_700_000_000))
+  }
+}
+
+fn sum(numbers: [Fraction]) -> Fraction {
+  var total = whole(0)
+  for n in numbers { total = total.add(n) }
+  total
+}
+
+fn try_denominators(edit rng: random.Rng) {
+  for writing in Writing.all {
+    for kind in Outcome.all {
+      rows = List.filled_by(600, _ => {
+        predictors = List.filled_by(14, _ => written(edit rng, writing))
+        outcome = match kind {
+          :noisy => written(edit rng, writing)
+          :mostly_zero => whole(if rng.below(10) == 0 { rng.below(7) } else { 0 })
+          :on_planes => sum(predictors).add(whole(rng.below(3)))
+        }
+
+        Observation { predictors, outcome }
+      })
+
+      job = Job(rows, "0.5 0.9")
+      _ = race("{writing}, {kind}", job, job.rounded(), least_limit)
+    }
+  }
+}
+
+fn main() {
+  var rng = random.new(1)
+  try_denominators(edit rng)
+}
