@@ -1,6 +1,6 @@
 // Data that's hard to fit quickly, at full size and with known answers.
 import quantile { Fit, Observation }
-import ./timing { Job, race, ratio, whole }
+import ./timing { Job, number, race, ratio, whole }
 
 const least_limit = 5s
 
@@ -63,7 +63,24 @@ fn try_ratios() {
   check("{larger.intercept.to_fixed(6)} {larger.loss.to_fixed(6)}", "106.808225 26912.920673")
 }
 
+fn line(fit: Fit) -> Text { "{fit.intercept} + {fit.slopes[0]}x, losing {fit.loss}" }
+
+fn point(x: Int, y: Int) -> Observation {
+  Observation { predictors: [whole(x)], outcome: whole(y) }
+}
+
+fn try_long_number() {
+  var rows = List.filled_by(20_000, i => point(i % 50, 3 * (i % 50) + i % 37))
+  rows[0].outcome = number("20.{"7".repeat(50_000)}")
+  moved = rows[1..] + rows[..1]
+  (first, last) = race("a long number", Job(rows, "0.9"), Job(moved, "0.9"), least_limit)
+  fit = first.fits[0]
+  check("{fit.intercept} {fit.slopes[0]} {fit.loss.to_fixed(6)}", "33 3 33254.922222")
+  check(line(fit), line(last.fits[0]))
+}
+
 fn main() {
   try_mixed_places()
   try_ratios()
+  try_long_number()
 }
