@@ -2,7 +2,7 @@
 // about as long as its plainer twin.
 import quantile { Fraction, Observation }
 import random
-import ./timing { Job, race, ratio, whole }
+import ./timing { Job, number, race, ratio, whole }
 
 const least_limit = 1s
 
@@ -50,7 +50,45 @@ fn try_denominators(edit rng: random.Rng) {
   }
 }
 
+// The fit is 33 + 3x. A `near` outcome is just above it, and the others are well off it.
+type LongNumber = outcome | near | huge | predictor
+
+fn with_long_number(edit rng: random.Rng, row: Observation, kind: LongNumber) -> Observation {
+  digits = List.filled_by(20_000, _ => "{rng.below(10)}").join("")
+  var changed = Observation { ..row, outcome: whole(5) }
+  changed.predictors[0] = whole(0)
+  match kind {
+    :outcome => changed.outcome = number("20.{digits}")
+    :near => changed.outcome = number("33.{"0".repeat(20_000)}1")
+    :huge => changed.outcome = number("-1{digits}")
+    :predictor => changed.predictors[0] = number("20.{digits}")
+  }
+
+  changed
+}
+
+// The twin has no long number at all, so this holds wherever its row is.
+fn try_long_numbers(edit rng: random.Rng) {
+  for predictor_count in [1, 8] {
+    plain = List.filled_by(4000, _ => {
+      predictors = List.filled_by(predictor_count, _ => rng.below(50))
+      outcome = whole(3 * predictors[0] + min(rng.below(40), 33))
+      Observation { predictors: predictors.map(whole), outcome }
+    })
+
+    for kind in LongNumber.all {
+      for at in [0, rng.below(plain.size)] {
+        var rows = copy plain
+        rows[at] = with_long_number(edit rng, plain[at], kind)
+        name = "a long number, {kind}, in row {at} of {predictor_count} predictors"
+        _ = race(name, Job(rows, "0.9"), Job(copy plain, "0.9"), least_limit)
+      }
+    }
+  }
+}
+
 fn main() {
   var rng = random.new(1)
   try_denominators(edit rng)
+  try_long_numbers(edit rng)
 }
