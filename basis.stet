@@ -21,8 +21,8 @@ pub spec fn Basis.is_for(self, dataset: Dataset) -> Bool { @is_inverse(dataset.w
 // This column of the dataset is a linear combination of the ones before it.
 pub data DependentColumn { column: Size }
 
-// Pins a plane to the first rows that are enough to fix it.
-pub fn Basis.new(dataset: Dataset) -> Basis fails DependentColumn {
+// Pins a plane to the first rows that are enough to fix it, trying any preferred ones first.
+pub fn Basis.new(dataset: Dataset, preferred: [Size] = []) -> Basis fails DependentColumn {
   claim if succeeds {
     result.is_for(dataset) and shift.are_independent(dataset.width, dataset)
   }
@@ -36,7 +36,7 @@ pub fn Basis.new(dataset: Dataset) -> Basis fails DependentColumn {
     // The earlier columns' pins hold rows, and the rest still hold their coefficients.
     invariant basis.is_inverse(column, dataset)
 
-    row = dataset.rows.find_where(row => not basis.pins[column].lift(row).is_zero()) else {
+    row = basis.pins[column].first_lifted(dataset, preferred) else {
       proof idle_pin_is_dependent(basis, column, dataset)
       fail DependentColumn { column }
     }
@@ -61,6 +61,41 @@ pub fn Pin.lift(self, row: Row) -> Integer {
   claim result.value() == Shift.of(@direction).lift(row)
 
   whole.dot(row.terms, @direction)
+}
+
+fn Pin.first_lifted(self, dataset: Dataset, preferred: [Size]) -> Size? {
+  claim if result is none {
+    every row in dataset.rows { Shift.of(@direction).lift(row) == 0 }
+  }
+
+  preferred.first_where(at => not @lift(dataset.rows[at]).is_zero())
+    else dataset.rows.find_where(row => not @lift(row).is_zero())
+}
+
+pub fn Basis.support(self) -> List<Size> { @pins.map(pin => pin.row) }
+
+// Pins as many of these rows as are independent, and makes up the number from the old pins.
+internal fn Basis.move_to(edit self, dataset: Dataset, rows: [Size]) {
+  proved require @is_for(dataset)
+
+  claim @is_for(dataset)
+
+  support = @support()
+  missing = rows.filter(row => not support.has(row))
+
+  // Starting afresh takes about as long as swapping a quarter of the pins.
+  if missing.size > dataset.width / 4 {
+    self = Basis(dataset, rows + support) catch _ { panic("the old pins fix a plane") }
+    return
+  }
+
+  for entering in missing {
+    invariant @is_for(dataset)
+
+    row = dataset.rows[entering]
+    spare = @pins.find_where(pin => not rows.has(pin.row) and not pin.lift(row).is_zero())
+    if spare is some(slot) { @swap(dataset, slot, entering) }
+  }
 }
 
 // Moves the pin at `slot` to the row `entering`, where its lift mustn't be 0. If this or `solve`

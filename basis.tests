@@ -39,3 +39,26 @@ test "each pin moves only its own row, after any swaps" (
     }
   }
 }
+
+test "preferred rows are pinned if they add anything" {
+  dataset = Dataset(observed("0 1, 0 5, 1 3, 2 2"), true)
+  expect Basis(dataset, [3, 1, 0]).support() == [1, 3]
+  expect Basis(dataset, [1, 0]).support() == [1, 2]
+}
+
+// With four coefficients, a move of one pin is a swap, and a longer one starts afresh.
+test "a basis moves to the rows of any other" (cells: [[i8; 4]; 8], picks: List<u8>) {
+  observations = cells.map(row => observation_of(row.map(n => Fraction.from_int(n))))
+  dataset = Dataset(observations, true)
+  var basis = Basis(dataset) catch _ { return }
+  target = Basis(dataset, picks.map(pick => Size(pick % 8)))
+  basis.move_to(dataset, target.support())
+  expect basis.pins == target.pins and basis.determinant == target.determinant
+}
+
+test "a move to rows that don't fix a plane keeps some old pins" {
+  dataset = Dataset(observed("0 1, 1 3, 2 2, 2 9"), true)
+  var basis = Basis(dataset)
+  basis.move_to(dataset, [2, 3])
+  expect basis.support() == [0, 2]
+}

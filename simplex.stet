@@ -45,7 +45,6 @@ internal fn solve(edit basis: Basis, dataset: Dataset, percentile: Fraction) -> 
   claim terminates
   claim basis.is_for(dataset) and shift.fixes_a_plane(result.support, dataset)
 
-  rates = Rates(percentile)
   var visited = Set<List<Size>>()
   loop {
     // There are only so many supports, and each pass uses one up or else panics.
@@ -56,18 +55,31 @@ internal fn solve(edit basis: Basis, dataset: Dataset, percentile: Fraction) -> 
 
     decreases dataset.rows.size.power(dataset.width) - visited.size
 
-    support = basis.pins.map(pin => pin.row)
+    support = basis.support()
     proof pins_fix_a_plane(basis, support, dataset)
     if not visited.add(support) { panic("the nudges keep a basis from coming back") }
-
-    plane = basis.plane(dataset)
-    position = Position(basis, plane, dataset, rates)
-    tilt = best_tilt(basis, position, dataset, rates)
-      else return Solution { plane, support, pulls: pulls(basis, position, rates) }
-
-    entering = stopping_row(tilt, basis, position, dataset, rates)
-    basis.swap(dataset, tilt.slot, entering)
+    if step(edit basis, dataset, percentile) is some(solution) { return solution }
   }
+}
+
+// Pivots once, or returns the solution if the basis is already the best.
+internal fn step(edit basis: Basis, dataset: Dataset, percentile: Fraction) -> Solution? {
+  proved require basis.is_for(dataset)
+
+  claim basis.is_for(dataset)
+  claim if result is some(solution) { shift.fixes_a_plane(solution.support, dataset) }
+
+  (rates, plane) = (Rates(percentile), basis.plane(dataset))
+  position = Position(basis, plane, dataset, rates)
+  tilt = best_tilt(basis, position, dataset, rates) else {
+    support = basis.support()
+    proof pins_fix_a_plane(basis, support, dataset)
+    return Solution { plane, support, pulls: pulls(basis, position, rates) }
+  }
+
+  entering = stopping_row(tilt, basis, position, dataset, rates)
+  basis.swap(dataset, tilt.slot, entering)
+  none
 }
 
 fn Position.new(basis: Basis, plane: Plane, dataset: Dataset, rates: Rates) -> Position {
