@@ -30,6 +30,10 @@ pub fn Dataset.new(observations: [Observation], has_intercept: Bool) -> Dataset 
   }
 }
 
+pub fn Dataset.of_rows(take rows: List<Row>, width: Size) -> Dataset {
+  Dataset { weights: Weights(rows.map(row => row.multiplier)), rows, width }
+}
+
 fn Row.new(observation: Observation, has_intercept: Bool) -> Row {
   claim result.stands_for(observation, has_intercept)
 

@@ -5,7 +5,7 @@ import ./dataset { Dataset }
 import ./fraction { Fraction }
 import ./plane { Plane }
 import ./ratio { Ratio }
-import ./simplex
+import ./sketch { Sketch }
 
 // The best plane for one percentile.
 pub type Fit {
@@ -33,9 +33,10 @@ pub proof fn equality_is_by_public_fields(a: Fit, b: Fit) {
       and a.loss == b.loss)
 }
 
-// Any basis will do as a start, and it's left at this fit's.
+// Any basis will do as a start, and it's left at this fit's. The sketch only saves time.
 internal fn find(
   edit basis: Basis,
+  edit sketch: Sketch,
   dataset: Dataset,
   percentile: Fraction,
   has_intercept: Bool,
@@ -45,7 +46,7 @@ internal fn find(
   claim basis.is_for(dataset)
   claim result.percentile == percentile and result.is_sound(dataset, has_intercept)
 
-  solution = simplex.solve(edit basis, dataset, percentile)
+  solution = sketch.solve(edit basis, dataset, percentile)
   plane = solution.plane
   if not certificate.is_certified(plane, solution.pulls, dataset, percentile) {
     panic("pivoting ends at the least loss")

@@ -13,6 +13,7 @@ import ./quoter
 import ./ratio
 import ./scoring
 import ./shift
+import ./sketch { Sketch }
 import ./whole
 
 pub type Crossing = crossings.Crossing
@@ -108,11 +109,11 @@ pub fn fit(
   }
 
   // Each fit starts from the one before, which saves pivots and doesn't change the answer.
-  var fits = List<Fit>()
+  var fits = List<Fit>(), sketch = Sketch(observations, has_intercept)
   for done, percentile in percentiles {
     invariant fits.size == done and basis.is_for(dataset)
 
-    fits.push(fitting.find(edit basis, dataset, percentile, has_intercept))
+    fits.push(fitting.find(edit basis, edit sketch, dataset, percentile, has_intercept))
   }
 
   prove every each in fits { promises.are_kept(each, observations, has_intercept) } by {

@@ -212,3 +212,27 @@ test "crossings are just the rows where predictions are out of order" {
 test "the same line through other points is the same fit" {
   expect fit_one(observed("0 0, 1 1"), 50) == fit_one(observed("0 0, 2 2"), 50)
 }
+
+const epsilon = "0.{"0".repeat(39)}1"
+
+test "differences too small to see in rounded numbers still count" {
+  (e, one) = (number(epsilon), number("1"))
+  rows = observed("0 0, 1 {one.add(e)}, 2 2")
+  (high, low) = (fit_one(rows, 90), fit_one(rows, 10))
+  expect high.intercept == number("0") and high.slopes == [one.add(e)]
+  expect high.support == [0, 1] and high.loss == e.mul(number("1/5"))
+  expect low.intercept == number("0") and low.slopes == [one]
+  expect low.support == [0, 2] and low.loss == e.mul(number("1/10"))
+}
+
+test "predictors that differ by very little aren't dependent" {
+  found = fit_one(observed("1 1 0, 2 2 0, 3 {number("3").add(number(epsilon))} 1"), 50)
+  inverse = "1{"0".repeat(40)}"
+  expect found.intercept == number("0") and found.slopes == numbers("-{inverse} {inverse}")
+  expect found.support == [0, 1, 2] and found.loss == number("0")
+}
+
+test "predictors that only rounding would tell apart are dependent" {
+  shares = List.filled_by(6, at => "1/{1_000_003 + at} {1_000_002 + at}/{1_000_003 + at} {at}")
+  expect fit_one(observed(shares.join(", ")), 50) fails :dependent_predictor(1)
+}

@@ -1,0 +1,68 @@
+// Does most of the pivoting on a *sketch*, which is a copy of the data in short whole numbers.
+//
+// A pivot's numbers are as long as all of its pinned rows together, so a few long rows would slow
+// every step. The sketch only proposes which rows to pin. The exact data then confirms them or
+// pivots on, and it has just one best basis, so no sketch can change an answer.
+import ./basis { Basis }
+import ./coarse { Quotient }
+import ./dataset { Dataset, Observation, Row }
+import ./fraction { Fraction }
+import ./shift
+import ./simplex { Solution }
+import ./whole
+
+// How many bits a typical predictor keeps.
+const precision = 32
+
+// There's no basis if rounding has left a predictor dependent on the others.
+internal type Sketch { rounded: Dataset, basis: Basis? }
+  claim if @basis is some(own) { own.is_for(@rounded) }
+
+internal fn Sketch.new(observations: [Observation], has_intercept: Bool) -> Sketch {
+  outcomes = observations.map(each => Quotient.of(each.outcome))
+  rounded = rounded_data(observations, has_intercept, outcomes, precision)
+  basis: Basis? = Basis(rounded) catch _ { none }
+  Sketch { rounded, basis }
+}
+
+// Outcomes get twice the bits, since they don't lengthen a basis.
+fn rounded_data(
+  observations: [Observation],
+  has_intercept: Bool,
+  outcomes: [Quotient],
+  bits: Size,
+) -> Dataset {
+  var rows = List<Row>()
+  for outcome in take coarse.in_whole_units(outcomes, 2 * bits) {
+    terms = List.filled(Int(has_intercept), whole.one())
+    rows.push(Row { terms, outcome, multiplier: whole.one() })
+  }
+
+  predictor_count = observations[0].predictors.size
+  for column in 0..predictor_count {
+    given = observations.map(each => Quotient.of(each.predictors[column]))
+    for at, term in take coarse.in_whole_units(given, bits) { rows[at].terms.push(term) }
+  }
+
+  Dataset.of_rows(rows, predictor_count + Int(has_intercept))
+}
+
+// Gives just what `simplex.solve` would, but sooner.
+internal fn Sketch.solve(
+  edit self,
+  edit basis: Basis,
+  dataset: Dataset,
+  percentile: Fraction,
+) -> Solution {
+  proved require basis.is_for(dataset)
+
+  claim basis.is_for(dataset) and shift.fixes_a_plane(result.support, dataset)
+
+  basis.move_to(dataset, @best_rows(percentile))
+  simplex.solve(edit basis, dataset, percentile)
+}
+
+fn Sketch.best_rows(edit self, percentile: Fraction) -> List<Size> {
+  edit basis = @basis else return []
+  simplex.solve(edit basis, @rounded, percentile).support
+}
