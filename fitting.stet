@@ -1,4 +1,5 @@
 // One percentile's fit: found by pivoting, checked, and put back into the caller's numbers.
+import big { Integer }
 import ./basis { Basis }
 import ./certificate
 import ./dataset { Dataset }
@@ -6,6 +7,7 @@ import ./fraction { Fraction }
 import ./plane { Plane }
 import ./ratio { Ratio }
 import ./sketch { Sketch }
+import ./whole { Positive }
 
 // The best plane for one percentile.
 pub type Fit {
@@ -89,23 +91,46 @@ pub fn Fit.predict(self, predictors: [Fraction]) -> Fraction {
 
   claim result.value().same_as(@height(predictors))
 
-  var total = @intercept
+  // A fit's denominators have most of their factors in common, so reducing just once is far
+  // quicker.
+  var total = Unreduced { top: @intercept.numerator, bottom: @intercept.denominator }
   for at, slope in @slopes {
+    invariant total.value().same_as(@height(predictors[..at]))
+
     spec before = total.value()
-    term = slope.mul(predictors[at])
-    total = total.add(term)
-    proof {
-      exact = slope.value().times(predictors[at].value())
-      ratio.spelling_is_ignored(before, @height(predictors[..at]), term.value(), exact)
-      ratio.sameness_carries(
-        total.value(),
-        before.plus(term.value()),
-        @height(predictors[..at + 1]),
-      )
+    term = Unreduced {
+      top: slope.numerator.mul(predictors[at].numerator),
+      bottom: slope.denominator.mul(predictors[at].denominator),
     }
+
+    total = total.add(term)
+    proof ratio.sum_carries(
+      total.value(),
+      before,
+      @height(predictors[..at]),
+      term.value(),
+      term.value(),
+    )
   }
 
-  total
+  prediction = fraction.in_lowest_terms(total.top, total.bottom)
+  proof ratio.sameness_carries(prediction.value(), total.value(), @height(predictors))
+  prediction
+}
+
+// A fraction that may not be in lowest terms.
+type Unreduced { top: Integer, bottom: Positive }
+
+spec fn Unreduced.value(self) -> Ratio { Ratio { top: @top.value(), bottom: @bottom.value() } }
+
+// The sum is over the least common denominator.
+fn Unreduced.add(self, other: Unreduced) -> Unreduced {
+  claim result.value().same_as(@value().plus(other.value()))
+
+  shared = whole.gcd(@bottom, other.bottom)
+  (ours, theirs) =
+    (whole.divide_exactly(@bottom, shared), whole.divide_exactly(other.bottom, shared))
+  Unreduced { top: @top.mul(theirs).add(other.top.mul(ours)), bottom: @bottom.mul(theirs) }
 }
 
 // The intercept, plus each predictor times its slope.
