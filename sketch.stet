@@ -11,18 +11,38 @@ import ./shift
 import ./simplex { Solution }
 import ./whole
 
-// How many bits a typical predictor keeps.
-const precision = 32
+// How many bits a typical predictor keeps. Each time that a proposal is wrong, the next is tried.
+const precisions: List<Size> = [32, 64, 128, 256]
 
 // There's no basis if rounding has left a predictor dependent on the others.
-internal type Sketch { rounded: Dataset, basis: Basis? }
+internal type Sketch {
+  observations: [Observation],
+  has_intercept: Bool,
+  bits: Size,
+  rounded: Dataset,
+  basis: Basis?,
+}
   claim if @basis is some(own) { own.is_for(@rounded) }
 
 internal fn Sketch.new(observations: [Observation], has_intercept: Bool) -> Sketch {
   outcomes = observations.map(each => Quotient.of(each.outcome))
-  rounded = rounded_data(observations, has_intercept, outcomes, precision)
+  rounded = rounded_data(observations, has_intercept, outcomes, precisions[0])
   basis: Basis? = Basis(rounded) catch _ { none }
-  Sketch { rounded, basis }
+  Sketch { observations, has_intercept, bits: precisions[0], rounded, basis }
+}
+
+// Draws the sketch again, with the exact residuals from this basis's plane as its outcomes. That
+// leaves the best rows the same, but magnifies what's near the plane and keeps what's on it tied.
+fn Sketch.refine(edit self, exact: Basis, dataset: Dataset, least_bits: Size) {
+  plane = exact.plane(dataset)
+  residuals = dataset.rows.map(row => plane.residual(row))
+  outcomes = List.filled_by(residuals.size, at => {
+    Quotient { top: residuals[at], bottom: dataset.rows[at].multiplier }
+  })
+
+  @bits = max(@bits, least_bits)
+  @rounded = rounded_data(@observations, @has_intercept, outcomes, @bits)
+  @basis = Basis(@rounded, exact.support()) catch _ { none }
 }
 
 // Outcomes get twice the bits, since they don't lengthen a basis.
@@ -59,6 +79,14 @@ internal fn Sketch.solve(
   claim basis.is_for(dataset) and shift.fixes_a_plane(result.support, dataset)
 
   basis.move_to(dataset, @best_rows(percentile))
+  for bits in precisions {
+    invariant basis.is_for(dataset)
+
+    if simplex.step(edit basis, dataset, percentile) is some(solution) { return solution }
+    @refine(basis, dataset, bits)
+    basis.move_to(dataset, @best_rows(percentile))
+  }
+
   simplex.solve(edit basis, dataset, percentile)
 }
 

@@ -35,3 +35,13 @@ test "a sketch never changes the plane or its support" (
       == simplex.solve(edit plain, dataset, Fraction.percent(percent))
   }
 }
+
+// The outcomes' first 40 places are all the same, so a first sketch sees only ties.
+test "a refined sketch sees differences that rounding had hidden" {
+  observations = [4, 1, 5, 3, 2].map(n => observation_of([number("7.{"0".repeat(40)}{n}")]))
+  (dataset, median) = (Dataset(observations, true), Fraction.percent(50))
+  var sketch = Sketch(observations, true)
+  expect sketch.best_rows(median) != [3]
+  sketch.refine(Basis(dataset), dataset, precisions[0])
+  expect sketch.best_rows(median) == [3]
+}
