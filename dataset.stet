@@ -34,6 +34,17 @@ pub fn Dataset.of_rows(take rows: List<Row>, width: Size) -> Dataset {
   Dataset { weights: Weights(rows.map(row => row.multiplier)), rows, width }
 }
 
+// The rows' positions, from the one that takes the fewest machine words to the one with the most.
+pub fn Dataset.shortest_first(self) -> List<Size> {
+  lengths = @rows.map(row => {
+    row.outcome.magnitude.limbs.size + row.terms.sum(term => term.magnitude.limbs.size)
+  })
+
+  var order = List<Size>.filled_by(lengths.size, at => at)
+  order.sort_by_int(at => lengths[at])
+  order
+}
+
 fn Row.new(observation: Observation, has_intercept: Bool) -> Row {
   claim result.stands_for(observation, has_intercept)
 

@@ -23,3 +23,9 @@ test "no number changes its value" (cells: List<[Cell; 3]>, has_intercept: Bool)
     expect restored == if has_intercept { [number("1")] + given[at] } else { given[at] }
   }
 }
+
+test "long rows come last, and the others keep their order" {
+  long = "7".repeat(30)
+  expect Dataset(observed("1 0.{long}, 900 5, {long} 3, 2 4"), true).shortest_first()
+    == [1, 3, 2, 0]
+}

@@ -104,7 +104,9 @@ pub fn fit(
 
   check_input(observations, percentiles, has_intercept)
   dataset = Dataset(observations, has_intercept)
-  var basis = Basis(dataset) catch dependent {
+
+  // A long row would slow each pivot while it was pinned.
+  var basis = Basis(dataset, dataset.shortest_first()) catch dependent {
     fail :dependent_predictor(dependent.column - Int(has_intercept))
   }
 
