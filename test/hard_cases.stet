@@ -79,8 +79,22 @@ fn try_long_number() {
   check(line(fit), line(last.fits[0]))
 }
 
+fn try_extreme_percentiles() {
+  delays = List.filled_by(20_000, i => point(i, if i % 10 == 0 { 1 + i % 7 } else { 0 }))
+  for rows in [delays.reversed(), delays] {
+    job = Job(rows, "1/1000000000")
+    fit = race("delays in order", job, job.shuffled(), least_limit).0.fits[0]
+    check(line(fit), "0 + 0x, losing 8001/1000000000")
+  }
+
+  curve = List.filled_by(100_000, i => point(i, i * (200_000 - i)))
+  top = race("a curve", Job(curve, "0.999999"), Job(curve, "0.9"), least_limit).0.fits[0]
+  check("{line(top)} {top.support}", "2499950000 + 100001x, losing 833333333/10 [49999, 50000]")
+}
+
 fn main() {
   try_mixed_places()
   try_ratios()
   try_long_number()
+  try_extreme_percentiles()
 }

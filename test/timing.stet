@@ -1,5 +1,6 @@
 // What the scripts on hard data share. Each times a job against a quick one that's nearly the same.
 import quantile { Fraction, Observation, Quoter, Report }
+import random
 import tasks
 
 pub data Job { observations: List<Observation>, percentiles: List<Fraction> }
@@ -36,6 +37,12 @@ pub fn Job.rounded(self) -> Job {
     outcome: number(each.outcome.to_fixed(6)),
   })
 
+  Job { ..self, observations }
+}
+
+pub fn Job.shuffled(self) -> Job {
+  var observations = copy @observations, rng = random.new(1)
+  rng.shuffle(edit observations)
   Job { ..self, observations }
 }
 
