@@ -87,8 +87,42 @@ fn try_long_numbers(edit rng: random.Rng) {
   }
 }
 
+// The predictors that go with a trip's number. A `rare_group` has a row in every thousand.
+type Extra = nothing_else | noise | weekday | rare_group | square
+type Edge = tied | curved
+
+fn extras(edit rng: random.Rng, extra: Extra, trip: Int) -> List<Int> {
+  match extra {
+    :nothing_else => []
+    :noise => List.filled_by(4, _ => rng.below(100))
+    :weekday => List.filled_by(6, day => Int(trip % 7 == day))
+    :rare_group => List.filled_by(4, group => Int(trip % 1000 == group + 1))
+    :square => [trip * trip]
+  }
+}
+
+// An extreme percentile may take five times as long as the median, even on rows that are in order.
+fn try_extreme_percentiles(edit rng: random.Rng) {
+  for extra in Extra.all {
+    for edge in Edge.all {
+      is_low = rng.below(2) == 0
+      rows = List.filled_by(10_000, trip => {
+        height = if edge is :curved { trip.pow(4) } else { Int(trip % 10 == 0) * (1 + trip % 7) }
+        predictors = ([trip] + extras(edit rng, extra, trip)).map(whole)
+        Observation { predictors, outcome: whole(if is_low { height } else { -height }) }
+      })
+
+      zeros = 4 + rng.below(40)
+      percentile = "0.{if is_low { "0".repeat(zeros) + "1" } else { "9".repeat(zeros) }}"
+      name = "{edge}, {extra}, at {percentile}"
+      _ = race(name, Job(rows, percentile), Job(rows, "0.5"), least_limit)
+    }
+  }
+}
+
 fn main() {
   var rng = random.new(1)
   try_denominators(edit rng)
   try_long_numbers(edit rng)
+  try_extreme_percentiles(edit rng)
 }
