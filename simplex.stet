@@ -20,10 +20,10 @@ part proofs/counting
 // The pulls are the evidence that `certificate.is_certified` asks for.
 pub data Solution { plane: Plane, support: List<Size>, pulls: List<Pull> }
 
-table Side | sign: Int {
-  above    | 1
-  below    | -1
-  pinned   | 0
+internal table Side | sign: Int {
+  above             | 1
+  below             | -1
+  pinned            | 0
 }
 
 // Where the rows stand against a basis's plane. `net_pull` adds up the terms of the rows that
@@ -93,7 +93,7 @@ fn Position.new(basis: Basis, plane: Plane, dataset: Dataset, rates: Rates) -> P
   Position { residuals, sides, net_pull }
 }
 
-fn side_of(row: Size, residual: Integer, basis: Basis, dataset: Dataset) -> Side {
+internal fn side_of(row: Size, residual: Integer, basis: Basis, dataset: Dataset) -> Side {
   if not residual.is_zero() {
     return if residual.negative { :below } else { :above }
   }

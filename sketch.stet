@@ -6,6 +6,7 @@
 import ./basis { Basis }
 import ./coarse { Quotient }
 import ./dataset { Dataset, Observation, Row }
+import ./extremes
 import ./fraction { Fraction }
 import ./shift
 import ./simplex { Solution }
@@ -92,5 +93,10 @@ internal fn Sketch.solve(
 
 fn Sketch.best_rows(edit self, percentile: Fraction) -> List<Size> {
   edit basis = @basis else return []
-  simplex.solve(edit basis, @rounded, percentile).support
+  if extremes.crowded_side(percentile) is some(side) {
+    extremes.solve(edit basis, @rounded, percentile, side)
+    basis.support()
+  } else {
+    simplex.solve(edit basis, @rounded, percentile).support
+  }
 }

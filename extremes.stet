@@ -1,0 +1,92 @@
+// Finds the best basis for a percentile near 0 or 1, where nearly every row is on one side.
+//
+// There a step can pass only a few rows, so pivoting would creep along the edge of the data. This
+// fits a sample instead, with all of the other rows added up into one. Their loss is just that
+// row's so long as they stay on the crowded side, so once they all do, the sample's best plane is
+// the data's. Until then, some of the *strays* join the sample, as in Clarkson's algorithm.
+import big { Integer }
+import ./basis { Basis }
+import ./dataset { Dataset, Row }
+import ./fraction { Fraction }
+import ./plane { Plane }
+import ./simplex { Side }
+import ./whole
+
+// Nearer the middle than this many percent, plain pivoting is about as quick.
+const tail_percent = 5
+
+// Each round takes a pass over all of the rows, so it isn't worth adding fewer strays than this.
+const least_batch = 32
+
+// Returns none unless the percentile is extreme.
+internal fn crowded_side(percentile: Fraction) -> Side? {
+  if percentile.compare(Fraction.percent(tail_percent)) < 0 { return :above }
+  if percentile.compare(Fraction.percent(100 - tail_percent)) > 0 { return :below }
+  none
+}
+
+// Moves the basis to where `simplex.solve` would. The rows' multipliers all have to be 1.
+internal fn solve(edit basis: Basis, dataset: Dataset, percentile: Fraction, crowded: Side) {
+  proved require basis.is_for(dataset)
+
+  claim basis.is_for(dataset)
+
+  var sample = basis.support()
+  for _ in 0..dataset.rows.size {  // Each round but the last adds a row.
+    invariant basis.is_for(dataset)
+
+    rest = others_than(sample, dataset)
+    plane = fit_sample(edit basis, dataset, percentile, sample, sum_of(rest, dataset, crowded))
+    strays = rest.filter(at => {
+      simplex.side_of(at, plane.residual(dataset.rows[at]), basis, dataset) != crowded
+    })
+
+    if strays.is_empty() { return }
+    count = min(strays.size, max(sample.size, least_batch))
+    for at in 0..count { sample.push(strays[at * strays.size / count]) }
+    sample.sort()  // The nudges go by the order of the rows.
+  }
+}
+
+fn others_than(sample: [Size], dataset: Dataset) -> List<Size> {
+  var is_sampled = List.filled(dataset.rows.size, false), others = List<Size>()
+  for at in sample { is_sampled[at] = true }
+  for at in 0..dataset.rows.size {
+    if not is_sampled[at] { others.push(at) }
+  }
+
+  others
+}
+
+// The sum is moved a little toward the crowded side, so that its own nudge never decides its side.
+fn sum_of(positions: [Size], dataset: Dataset, crowded: Side) -> Row {
+  var terms = List.filled(dataset.width, whole.zero()), outcome = Integer.from_int(crowded.sign)
+  for at in positions {
+    row = dataset.rows[at]
+    for column, edit term in terms { term = term.add(row.terms[column]) }
+    outcome = outcome.add(row.outcome)
+  }
+
+  Row { terms, outcome, multiplier: whole.one() }
+}
+
+// Returns the best plane for the sample and the sum of the rest, and moves the basis to the sampled
+// rows that pin it. The sample has to hold the basis's rows.
+fn fit_sample(
+  edit basis: Basis,
+  dataset: Dataset,
+  percentile: Fraction,
+  sample: [Size],
+  take rest: Row,
+) -> Plane {
+  proved require basis.is_for(dataset)
+
+  claim basis.is_for(dataset)
+
+  small = Dataset.of_rows(sample.map(at => dataset.rows[at]) + [rest], dataset.width)
+  start = basis.pins.map(pin => Size(sample.partition_point(at => at < pin.row)))
+  var small_basis = Basis(small, start) catch _ { panic("the basis's rows fix a plane") }
+  solution = simplex.solve(edit small_basis, small, percentile)
+  basis.move_to(dataset, solution.support.filter(at => at < sample.size).map(at => sample[at]))
+  solution.plane
+}
