@@ -195,7 +195,12 @@ fn rounded_up(dividend: Integer, divisor: Positive, bits: Size) -> Integer {
 }
 
 fn is_sooner(a: Meeting, b: Meeting, basis: Basis, dataset: Dataset) -> Bool {
-  order = a.gap.mul(b.speed).compare(b.gap.mul(a.speed))
+  order = if a.speed == b.speed {
+    a.gap.compare(b.gap)
+  } else {
+    a.gap.mul(b.speed).compare(b.gap.mul(a.speed))
+  }
+
   if order != 0 { return order < 0 }
 
   // The largest nudge that changes the two gaps unequally decides. A pin's nudge lifts the plane.

@@ -31,7 +31,9 @@ pub spec fn euclid(a: Int, b: Int) -> Int {
   if b <= 0 { a } else { euclid(b, a.floor_mod(b)) }
 }
 
-pub fn lcm(a: Positive, b: Positive) -> Positive { a.mul(divide_exactly(b, gcd(a, b))) }
+pub fn lcm(a: Positive, b: Positive) -> Positive {
+  if a == b { a } else { a.mul(divide_exactly(b, gcd(a, b))) }
+}
 
 // Divides by a number that the caller knows to be a factor.
 pub fn divide_exactly(dividend: Integer, divisor: Integer) -> Integer {
