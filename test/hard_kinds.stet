@@ -69,8 +69,8 @@ fn with_long_number(edit rng: random.Rng, row: Observation, kind: LongNumber) ->
 
 // The twin has no long number at all, so this holds wherever its row is.
 fn try_long_numbers(edit rng: random.Rng) {
-  for predictor_count in [1, 8] {
-    plain = List.filled_by(4000, _ => {
+  for (count, predictor_count) in [(4000, 1), (4000, 8), (800, 16)] {
+    plain = List.filled_by(count, _ => {
       predictors = List.filled_by(predictor_count, _ => rng.below(50))
       outcome = whole(3 * predictors[0] + min(rng.below(40), 33))
       Observation { predictors: predictors.map(whole), outcome }
