@@ -104,14 +104,13 @@ pub fn fit(
 
   check_input(observations, percentiles, has_intercept)
   dataset = Dataset(observations, has_intercept)
-
-  // A long row would slow each pivot while it was pinned.
-  var basis = Basis(dataset, dataset.shortest_first()) catch dependent {
+  var sketch = Sketch(observations, has_intercept)
+  var basis = Basis(dataset, sketch.starting_rows(dataset, percentiles)) catch dependent {
     fail :dependent_predictor(dependent.column - Int(has_intercept))
   }
 
   // Each fit starts from the one before, which saves pivots and doesn't change the answer.
-  var fits = List<Fit>(), sketch = Sketch(observations, has_intercept)
+  var fits = List<Fit>()
   for done, percentile in percentiles {
     invariant fits.size == done and basis.is_for(dataset)
 

@@ -68,6 +68,23 @@ fn rounded_data(
   Dataset.of_rows(rows, predictor_count + Int(has_intercept))
 }
 
+// The rows to prefer for the first exact basis, where a long one would slow every pivot.
+//
+// With few rows for its width, building that basis is most of a fit's time, so it's worth starting
+// at the first fit's rows. With more, finding those would hold up the refusal of a dependent
+// predictor.
+internal fn Sketch.starting_rows(
+  edit self,
+  dataset: Dataset,
+  percentiles: [Fraction],
+) -> List<Size> {
+  if percentiles.first() is some(first) and dataset.rows.size.isqrt() < dataset.width {
+    return @best_rows(first) + dataset.shortest_first()
+  }
+
+  dataset.shortest_first()
+}
+
 // Gives just what `simplex.solve` would, but sooner.
 internal fn Sketch.solve(
   edit self,

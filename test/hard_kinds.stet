@@ -50,6 +50,17 @@ fn try_denominators(edit rng: random.Rng) {
   }
 }
 
+// Here the exact basis takes about as long to build as the sketch does to fit.
+fn try_many_ratios(edit rng: random.Rng) {
+  rows = List.filled_by(800, _ => Observation {
+    predictors: List.filled_by(40, _ => written(edit rng, :speed)),
+    outcome: whole(rng.below(120)),
+  })
+
+  job = Job(rows, "0.9")
+  _ = race("forty speeds", job, job.rounded(), least_limit)
+}
+
 // The fit is 33 + 3x. A `near` outcome is just above it, and the others are well off it.
 type LongNumber = outcome | near | huge | predictor
 
@@ -123,6 +134,7 @@ fn try_extreme_percentiles(edit rng: random.Rng) {
 fn main() {
   var rng = random.new(1)
   try_denominators(edit rng)
+  try_many_ratios(edit rng)
   try_long_numbers(edit rng)
   try_extreme_percentiles(edit rng)
 }
