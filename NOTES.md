@@ -9,7 +9,7 @@ None.
 3. A fit passes exactly through each observation that's named as supporting it, and no other plane passes through them all.
 4. My call ends, however many ties my data has.
 5. I'm told of every row where a lower percentile's prediction exceeds a higher one's, once for each pair of fits, and of no other.
-6. None of my numbers is ever rounded, except a promise whose percentile I gave a step.
+6. None of my numbers is ever rounded in an answer, except a promise whose percentile I gave a step.
 7. Two of my numbers are `==` just when their values are equal.
 8. My input is refused only if something is wrong with it, and I'm told what.
 9. Two of my fits are `==` just when all that I can read of them is equal.
@@ -24,8 +24,9 @@ None.
 - Of several equally good fits, the one returned has the lowest intercept, then the lowest first slope, and so on.
 - If the data can't settle the coefficients, as when one predictor repeats another, the call fails and names the predictor, and doesn't drop it.
 - Crossings are reported only at the observed rows, so `predict` can cross elsewhere with none reported.
+- Mixed decimal places, ratio predictors, a percentile near 0 or 1, or a long number outside the support should take at most five times as long as the same job without them, or five seconds. README.md's "Speed" gives the exceptions.
 - A number's length isn't limited. `Fraction.read` takes 13 seconds for a million digits, so a program that reads a stranger's text needs its own limit.
-- Where more observations lie on a plane than it has coefficients, the order of the rows decides which are named as its support.
+- Where more observations lie on a plane than it has coefficients, the order of the rows decides which are named as its support. The same input always names the same ones.
 - A percentile that's given twice gets the same fit twice, and each copy has its own crossings.
 - If several things are wrong with the input, the problem is the first bad percentile, or else no observations, the first uneven row, too few observations or a dependent predictor, in that order.
 - An uneven row is one whose length differs from row 0's, so if row 0 is the odd one out, row 1 is named.

@@ -108,7 +108,21 @@ fn main() {
 ## Speed
 On one core, a percentile of noisy data with two decimal places takes about 8 seconds for a million rows with one predictor, 5 for 100,000 with five, and 2 for 5,000 with twenty. Heavy ties can take four times as long. Time is about in proportion to the number of percentiles, plus the crossings that are reported.
 
-Ratios whose denominators differ from row to row, such as speeds, take about 2 seconds for 100,000 rows, and a minute for a million, since exact sums such as `loss` are then very long fractions. A single very long number slows every row while it's in the support.
+How your numbers are written matters little. Most of the search runs on a rounded copy of the data, which only proposes the supporting observations. Your own numbers then confirm or correct them, so nothing in an answer is rounded. The copy adds about 40% to a fit's memory. Making a quoter takes about as long as `fit`.
+
+| Data | Seconds | Compared with | Seconds |
+|-|-|-|-|
+| 2,000 rows with 40 predictors, and outcomes with 0 to 6 places | 3 | Whole outcomes | 3 |
+| 5,000 rows with twenty predictors that are speeds | 3 | Rounded to 6 places | 2 |
+| 20,000 mostly tied rows in order, at 1/1,000,000,000 | 0.05 | Shuffled | 0.05 |
+| 100,000 rows on a curve, at 999,999/1,000,000 | 0.3 | The 90th | 0.6 |
+| 20,000 rows, the first with a 50,000-place outcome off the line | 0.1 | That row last | 0.1 |
+
+These limits remain:
+- **A very long number is slow if its row supports a fit.** With 50,000 digits, that's 2 seconds for 20,000 rows with one predictor, and 9 for just 100 rows with twenty. The same can happen if it misses the plane by too little to see in its first 20 digits.
+- **Dozens of ratio predictors make the exact coefficients long,** which takes time however few the rows. On 100 rows, sixty speeds take 8 seconds, against 1 when rounded. Forty with denominators in the millions take 4.
+- **Very many different denominators make the exact `loss` long.** With one ratio a row, 100,000 rows take under a second, and a million up to a minute. 20,000 rows of twenty ratios with denominators in the millions take at least 8 seconds, even at a percentile where rounded ones take 1.
+- **Rounding can remove a difficulty that the exact data has.** If most rows of ratios lie exactly on one plane, or a predictor matches a combination of others to 40 places, a fit can take five to ten times as long as on rounded data. If it matches to more than about 75 places, the rounded copy is no help, and ratios, long numbers and extreme percentiles can take minutes.
 
 A quote's time doesn't grow with the number of trips. Setting margins and scoring take time about in proportion to trips times percentiles. For one percentile and a million trips with one predictor, each takes about a second. If the outcomes are speeds, margins take 2 seconds and scoring 10. Ratios in the predictors make every number longer: with four of them, 100,000 trips take 3 and 7 seconds a percentile.
 
@@ -124,7 +138,7 @@ The proofs take the claims of `big` and the standard library as given. They say 
 - Each margin is the k-th smallest of outcome minus prediction, and names the earliest trip with that difference.
 - Of the trips that set the margins, the share that's late for a promise is at most the rest: a tenth, for the 90th. That holds whether steps are set before the margins or after. Nothing is proved of later trips, so score those.
 
-`fit` also checks that its pivoting never comes back to the same supporting observations, and panics if it does. So it's proved that every call of `fit` ends, however many ties the data has, but not that it ends soon.
+`fit` also checks that each run of pivots never comes back to the same supporting observations, and panics if it does. The number of runs is limited. So it's proved that every call of `fit` ends, however many ties the data has, but not that it ends soon.
 
 **Proved of fits.**
 - There's a fit for each percentile, in the order that you gave them.
@@ -157,7 +171,8 @@ Two of these proofs suppose that `big` finds greatest common divisors correctly,
 - That valid input gets a fit, and not a panic. Fits are compared with a model that tries every plane.
 - In particular, that tied data never brings back the same supporting observations. Each pivot on ties is compared with the one on the same data with its ties really broken, and has to make progress there. test/large.stet fits up to 50,000 tied rows.
 - Which of several equally good planes you get, and that the choice doesn't depend on the order of the rows or on the other percentiles.
+- That the rounded copy, and the samples that an extreme percentile is fitted to, lead to the same plane and support as plain pivoting. The checks and proofs above don't rely on either.
 - That a quoter refuses what `fit` refuses, and that its calls end and don't panic, whatever the trips and steps. Margins, quotes and scores are compared with a plain model.
-- Time and memory. A row's memory doesn't grow with the number of rows, wherever the denominators are, and test/growth.stet limits the time for 40,000 ratios and for 999 percentiles. test/quoting_growth.stet limits a quoter's time for 100,000 trips, for 999 percentiles and with steps. A percentile very near 0 or 1 can take far longer than "Speed" says, as REVIEWS.md shows.
+- Time and memory. A row's memory doesn't grow with the number of rows, wherever the denominators are, and test/growth.stet limits the time for 40,000 ratios and for 999 percentiles. test/quoting_growth.stet limits a quoter's time for 100,000 trips, for 999 percentiles and with steps. test/hard_cases.stet and test/hard_kinds.stet limit the time for mixed decimal places, ratio predictors, extreme percentiles and a long number, to five times a plainer job's or a few seconds.
 - The wording of each `Problem`, `TripProblem` and `StepProblem`, and which `Problem` you get when several things are wrong.
 - A `Fraction`'s reading, printing and rounding, and `from_decimal`.
