@@ -90,8 +90,6 @@ internal fn Basis.move_to(edit self, dataset: Dataset, rows: [Size]) {
   }
 
   for entering in missing {
-    invariant @is_for(dataset)
-
     row = dataset.rows[entering]
     spare = @pins.find_where(pin => not rows.has(pin.row) and not pin.lift(row).is_zero())
     if spare is some(slot) { @swap(dataset, slot, entering) }

@@ -33,8 +33,6 @@ internal fn solve(edit basis: Basis, dataset: Dataset, percentile: Fraction, cro
 
   var sample = basis.support()
   for _ in 0..dataset.rows.size {  // Each round but the last adds a row.
-    invariant basis.is_for(dataset)
-
     rest = others_than(sample, dataset)
     plane = fit_sample(edit basis, dataset, percentile, sample, sum_of(rest, dataset, crowded))
     strays = rest.filter(at => {

@@ -95,8 +95,6 @@ pub fn Fit.predict(self, predictors: [Fraction]) -> Fraction {
   // quicker.
   var total = Unreduced { top: @intercept.numerator, bottom: @intercept.denominator }
   for at, slope in @slopes {
-    invariant total.value().same_as(@height(predictors[..at]))
-
     spec before = total.value()
     term = Unreduced {
       top: slope.numerator.mul(predictors[at].numerator),

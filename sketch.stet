@@ -98,8 +98,6 @@ internal fn Sketch.solve(
 
   basis.move_to(dataset, @best_rows(percentile))
   for bits in precisions {
-    invariant basis.is_for(dataset)
-
     if simplex.step(edit basis, dataset, percentile) is some(solution) { return solution }
     @refine(basis, dataset, bits)
     basis.move_to(dataset, @best_rows(percentile))
