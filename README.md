@@ -119,10 +119,10 @@ How your numbers are written matters little. Most of the search runs on a rounde
 | 20,000 rows, the first with a 50,000-place outcome off the line | 0.1 | That row last | 0.1 |
 
 These limits remain:
-- **A very long number is slow if its row supports a fit.** With 50,000 digits, that's 2 seconds for 20,000 rows with one predictor, and 9 for just 100 rows with twenty. The same can happen if it misses the plane by too little to see in its first 20 digits.
+- **A very long number is slow if its row supports a fit.** With 50,000 digits, that's 2 seconds for 20,000 rows with one predictor, and 9 for just 100 rows with twenty. The same can happen if it misses the plane by too little to see in its first ten digits.
 - **Dozens of ratio predictors make the exact coefficients long,** which takes time however few the rows. On 100 rows, sixty speeds take 8 seconds, against 1 when rounded. Forty with denominators in the millions take 4.
 - **Very many different denominators make the exact `loss` long.** With one ratio a row, 100,000 rows take under a second, and a million up to a minute. 20,000 rows of twenty ratios with denominators in the millions take at least 8 seconds, even at a percentile where rounded ones take 1.
-- **Rounding can remove a difficulty that the exact data has.** If most rows of ratios lie exactly on one plane, or a predictor matches a combination of others to 40 places, a fit can take five to ten times as long as on rounded data. If it matches to more than about 75 places, the rounded copy is no help, and ratios, long numbers and extreme percentiles can take minutes.
+- **Rounding can remove a difficulty that the exact data has.** If most rows of ratios lie exactly on one plane, or a predictor matches a combination of others to 40 places, a fit can take up to about ten times as long as on rounded data. If it matches to more than about 75 places, the rounded copy is no help, and ratios, long numbers and extreme percentiles can take minutes.
 
 A quote's time doesn't grow with the number of trips. Setting margins and scoring take time about in proportion to trips times percentiles. For one percentile and a million trips with one predictor, each takes about a second. If the outcomes are speeds, margins take 2 seconds and scoring 10. Ratios in the predictors make every number longer: with four of them, 100,000 trips take 3 and 7 seconds a percentile.
 
