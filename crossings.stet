@@ -14,7 +14,7 @@ pub data Crossing { row: Size, lower: Size, higher: Size }
 // Returns each crossing once, in order of `row`, then `lower`, then `higher`.
 internal fn find(fits: [Fit], observations: [Observation]) -> List<Crossing> {
   claim are_all_crossings(result, fits, observations)
-  claim are_in_order(result)
+  claim are_sorted(result)
 
   if fits.size < 2 { return [] }  // This saves predicting every row.
 
@@ -64,7 +64,7 @@ fn reversed_pairs(
     }
   }
 
-  claim are_pairs_in_order(result)
+  claim are_pairs_sorted(result)
 
   var pairs = List<(Size, Size)>(), by_height = List<Size>()
   for done, higher in order {
@@ -131,7 +131,7 @@ internal spec fn are_all_crossings(
 }
 
 // The order is strict, so no crossing comes twice.
-internal spec fn are_in_order(crossings: [Crossing]) -> Bool {
+internal spec fn are_sorted(crossings: [Crossing]) -> Bool {
   every later, b in crossings {
     every at in 0..later {
       a = crossings[at]
@@ -141,7 +141,7 @@ internal spec fn are_in_order(crossings: [Crossing]) -> Bool {
   }
 }
 
-spec fn are_pairs_in_order(pairs: [(Size, Size)]) -> Bool {
+spec fn are_pairs_sorted(pairs: [(Size, Size)]) -> Bool {
   every later, pair in pairs {
     every at in 0..later { is_earlier_pair(pairs[at], pair) }
   }

@@ -63,7 +63,7 @@ fn common_denominator(observation: Observation) -> Positive {
 }
 
 fn scaled(number: Fraction, multiplier: Positive) -> Integer {
-  claim is_multiple(result, number, multiplier.value())
+  claim is_scaled(result, number, multiplier.value())
 
   number.numerator.mul(whole.divide_exactly(multiplier, number.denominator))
 }
@@ -79,13 +79,13 @@ pub spec fn Dataset.stands_for(self, observations: [Observation], has_intercept:
 pub spec fn Row.stands_for(self, observation: Observation, has_intercept: Bool) -> Bool {
   multiplier = @multiplier.value()
   @terms.size == observation.predictors.size + Int(has_intercept)
-    and is_multiple(@outcome, observation.outcome, multiplier)
+    and is_scaled(@outcome, observation.outcome, multiplier)
     and (if has_intercept { @terms[0].value() == multiplier })
     and every at, predictor in observation.predictors {
-      is_multiple(@terms[at + Int(has_intercept)], predictor, multiplier)
+      is_scaled(@terms[at + Int(has_intercept)], predictor, multiplier)
     }
 }
 
-spec fn is_multiple(product: Integer, number: Fraction, multiplier: Int) -> Bool {
+spec fn is_scaled(product: Integer, number: Fraction, multiplier: Int) -> Bool {
   product.value() * number.denominator.value() == number.numerator.value() * multiplier
 }

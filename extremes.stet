@@ -1,6 +1,6 @@
 // Finds the best basis for a percentile near 0 or 1, where nearly every row is on one side.
 //
-// There a step can pass only a few rows, so pivoting would creep along the edge of the data. This
+// There a pivot can pass only a few rows, so pivoting would creep along the edge of the data. This
 // fits a sample instead, with all of the other rows added up into one. Their loss is just that
 // row's so long as they stay on the crowded side, so once they all do, the sample's best plane is
 // the data's. Until then, some of the *strays* join the sample, as in Clarkson's algorithm.

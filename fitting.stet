@@ -138,7 +138,7 @@ pub spec fn Fit.height(self, predictors: [Fraction]) -> Ratio {
   @height(predictors[..last]).plus(@slopes[last].value().times(predictors[last].value()))
 }
 
-// The coefficients that the caller sees are those of a plane that keeps all of the promises.
+// The coefficients that the caller sees are those of a plane that keeps all of the guarantees.
 internal spec fn Fit.is_sound(self, dataset: Dataset, has_intercept: Bool) -> Bool {
   any plane: Plane { @is_sound_by(plane, dataset, has_intercept) }
 }

@@ -4,7 +4,7 @@ import sorted
 import ./dataset { Observation }
 import ./fitting { Fit }
 import ./fraction { Fraction, is_less }
-import ./promises { residual }
+import ./guarantees { residual }
 import ./ratio { Ratio }
 
 part proofs/ranks

@@ -8,7 +8,7 @@ import ./dataset { Dataset }
 import ./fitting
 import ./fraction
 import ./margins
-import ./promises
+import ./guarantees
 import ./quoter
 import ./ratio
 import ./scoring
@@ -76,12 +76,12 @@ pub fn fit(
 
   // These don't mention the dataset or the planes, so they can't share a mistake in the scaling.
   claim if succeeds {
-    every each in result.fits { promises.are_kept(each, observations, has_intercept) }
+    every each in result.fits { guarantees.are_kept(each, observations, has_intercept) }
   }
 
   claim if succeeds {
     crossings.are_all_crossings(result.crossings, result.fits, observations)
-      and crossings.are_in_order(result.crossings)
+      and crossings.are_sorted(result.crossings)
   }
 
   // Input is refused just when something is wrong with it, and the problem names what that is.
@@ -117,8 +117,8 @@ pub fn fit(
     fits.push(fitting.find(edit basis, edit sketch, dataset, percentile, has_intercept))
   }
 
-  prove every each in fits { promises.are_kept(each, observations, has_intercept) } by {
-    promises.sound_fit_keeps_them(each, observations, dataset, has_intercept)
+  prove every each in fits { guarantees.are_kept(each, observations, has_intercept) } by {
+    guarantees.sound_fit_keeps_them(each, observations, dataset, has_intercept)
   }
 
   Report { crossings: crossings.find(fits, observations), fits }

@@ -134,7 +134,7 @@ fn tied_observations(seed: u64) -> List<Observation> {
   observed("0 0 0, 1/3 0 0, 0 0.5 0") + observations_of(rows)
 }
 
-test "the promises hold in the caller's own numbers" (seed: u64) {
+test "the guarantees hold in the caller's own numbers" (seed: u64) {
   observations = tied_observations(seed)
   for percent in [1, 25, 50, 90] {
     found = fit_one(observations, percent)

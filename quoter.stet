@@ -4,7 +4,7 @@ import ./dataset { Observation }
 import ./fraction { Fraction, is_less }
 import ./margins { Margin }
 import ./multiples { is_multiple, is_step }
-import ./promises { residual }
+import ./guarantees { residual }
 import ./quantile { Problem, Report, is_share }
 import ./ranges { Range }
 import ./ranking { Ranking }

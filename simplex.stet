@@ -1,10 +1,10 @@
-// Finds the plane with the least loss, by the simplex method with Barrodale and Roberts's long
-// steps. Each step releases one pin, tilts the plane for as long as its loss falls, and pins it to
-// the row where it stops.
+// Finds the plane with the least loss, by Barrodale and Roberts's form of the simplex method. Each
+// *pivot* releases one pin, tilts the plane for as long as its loss falls, and pins it to the row
+// where it stops.
 //
-// Ties could make the steps go round in a circle, so they're broken as if row i's outcome were
+// Ties could make the pivots go round in a circle, so they're broken as if row i's outcome were
 // higher by e^(i + 1), for an e too small to change any other comparison. With these *nudges*, only
-// the pinned rows lie on the plane, and it never meets two rows at once. So every step really moves
+// the pinned rows lie on the plane, and it never meets two rows at once. So each pivot really moves
 // the plane, to a lower loss or to lower coefficients at the same loss, and no basis comes back.
 import big { Integer }
 import ./basis { Basis, pins_fix_a_plane }
@@ -58,12 +58,16 @@ internal fn solve(edit basis: Basis, dataset: Dataset, percentile: Fraction) -> 
     support = basis.support()
     proof pins_fix_a_plane(basis, support, dataset)
     if not visited.add(support) { panic("the nudges keep a basis from coming back") }
-    if step(edit basis, dataset, percentile) is some(solution) { return solution }
+    if pivot_or_finish(edit basis, dataset, percentile) is some(solution) { return solution }
   }
 }
 
 // Pivots once, or returns the solution if the basis is already the best.
-internal fn step(edit basis: Basis, dataset: Dataset, percentile: Fraction) -> Solution? {
+internal fn pivot_or_finish(
+  edit basis: Basis,
+  dataset: Dataset,
+  percentile: Fraction,
+) -> Solution? {
   proved require basis.is_for(dataset)
 
   claim basis.is_for(dataset)
@@ -167,7 +171,7 @@ fn stopping_row(
     }
   }
 
-  // Most steps stop after a few rows, so a heap saves sorting the rest.
+  // Most tilts stop after a few rows, so a heap saves sorting the rest.
   var ahead = Heap.of(meetings, (a, b) => is_sooner(a, b, basis, dataset))
   var rises = List.filled(dataset.rows.size, whole.zero())
   jump = rates.above.sub(rates.below)

@@ -55,7 +55,7 @@ fn nudged(dataset: Dataset) -> Dataset {
 }
 
 // The loop's ending rests on this, and a wrong tie-break would seldom change a fit.
-test "each step on tied data is the one that real nudges would give" (seed: u64) {
+test "each pivot on tied data is the one that real nudges would give" (seed: u64) {
   var rng = random.new(seed)
   rows = model.random_rows(edit rng, 25, 2 + rng.below(3), 1)
   tied = Dataset(observations_of(rows), rng.below(2) == 0)
@@ -74,7 +74,7 @@ test "each step on tied data is the one that real nudges would give" (seed: u64)
   }
 }
 
-// A plane's loss and then its coefficients, which every step has to lower.
+// A plane's loss and then its coefficients, which every pivot has to lower.
 fn standing(basis: Basis, dataset: Dataset, percentile: Fraction) -> List<Fraction> {
   plane = basis.plane(dataset)
   ([plane.loss(dataset, percentile)] + plane.numerators).filter_map(
@@ -83,7 +83,7 @@ fn standing(basis: Basis, dataset: Dataset, percentile: Fraction) -> List<Fracti
 }
 
 // Repeated rows make the most ties, and swaps at random give starts that `Basis.new` wouldn't.
-test "from any start, each step on tied data makes progress, so no basis comes back" (seed: u64) {
+test "from any start, each pivot on tied data makes progress, so no basis comes back" (seed: u64) {
   var rng = random.new(seed)
   kinds = model.random_rows(edit rng, 10, 2 + rng.below(3), 1)
   tied = Dataset(
@@ -114,9 +114,10 @@ test "from any start, each step on tied data makes progress, so no basis comes b
   }
 }
 
-// With one coefficient, a step that stops at the right row is the only one needed. These predictors
-// often leave the slope at 0, or with long denominators, nearer to it than the estimate can tell.
-test "a step stops at the right row, however near the slope comes to 0" (seed: u64) {
+// With one coefficient, a pivot that stops at the right row is the only one needed. These
+// predictors often leave the slope at 0, or with long denominators, nearer to it than the estimate
+// can tell.
+test "a pivot stops at the right row, however near the slope comes to 0" (seed: u64) {
   var rng = random.new(seed)
   for prefix in ["", "1{"0".repeat(40)}"] {
     for count in [4, 4, 4, 6, 8, 70] {
@@ -149,7 +150,7 @@ fn supports_on_the_way(dataset: Dataset, percentile: Fraction) -> List<List<Size
 }
 
 // A change of unit gives the rows different multipliers, which mustn't make the way any longer.
-test "the steps are the same whatever unit each column is in" (seed: u64) {
+test "the pivots are the same whatever unit each column is in" (seed: u64) {
   var rng = random.new(seed)
   rows = model.random_rows(edit rng, 20, 4, 1000)
   units = List.filled_by(4, _ => 1 + rng.below(1000))

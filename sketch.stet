@@ -1,7 +1,7 @@
 // Does most of the pivoting on a *sketch*, which is a copy of the data in short whole numbers.
 //
 // A pivot's numbers are as long as all of its pinned rows together, so a few long rows would slow
-// every step. The sketch only proposes which rows to pin. The exact data then confirms them or
+// every pivot. The sketch only proposes which rows to pin. The exact data then confirms them or
 // pivots on, and it has just one best basis, so no sketch can change an answer.
 import ./basis { Basis }
 import ./coarse { Quotient }
@@ -98,7 +98,10 @@ internal fn Sketch.solve(
 
   basis.move_to(dataset, @best_rows(percentile))
   for bits in precisions {
-    if simplex.step(edit basis, dataset, percentile) is some(solution) { return solution }
+    if simplex.pivot_or_finish(edit basis, dataset, percentile) is some(solution) {
+      return solution
+    }
+
     @refine(basis, dataset, bits)
     basis.move_to(dataset, @best_rows(percentile))
   }

@@ -1,5 +1,5 @@
 // Why a fit's heights, residuals and loss on the scaled rows are those on the observations.
-part of promises
+part of guarantees
 
 spec fn scales(
   fit: Fit,

@@ -1,11 +1,11 @@
-// Fits large and heavily tied data as a user would, and checks the promises by `predict`.
+// Fits large and heavily tied data as a user would, and checks the guarantees by `predict`.
 import quantile { Fraction, Observation }
 import random
 
 // `ratios` gives the outcomes thousands of different denominators, as speeds would have.
 type Shape = noisy | tied | on_one_plane | ratios
 
-data BrokenPromise { shape: Shape, percent: Int }
+data BrokenGuarantee { shape: Shape, percent: Int }
 
 fn observation(edit rng: random.Rng, shape: Shape, predictor_count: Size) -> Observation {
   hundredths =
@@ -38,7 +38,7 @@ fn try_size(shape: Shape, count: Size, predictor_count: Size) {
       and sides.count(side => side > 0) * 100 <= (100 - percent) * count
       and fit.support.count(row => sides[row] == 0) == predictor_count + 1
 
-    if not is_kept { fail BrokenPromise { shape, percent } }
+    if not is_kept { fail BrokenGuarantee { shape, percent } }
   }
 }
 
