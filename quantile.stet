@@ -9,6 +9,7 @@ import ./fitting
 import ./fraction
 import ./margins
 import ./guarantees
+import ./problems
 import ./quoter
 import ./ratio
 import ./scoring
@@ -27,8 +28,8 @@ pub type Quote = quoter.Quote
 pub type Quoter = quoter.Quoter
 pub type Ratio = ratio.Ratio  // This is only for claims.
 pub type Score = scoring.Score
-pub type StepProblem = quoter.StepProblem
-pub type TripProblem = quoter.TripProblem
+pub type StepProblem = problems.StepProblem
+pub type TripProblem = problems.TripProblem
 
 // The fits are in the order that their percentiles were given. The crossings are in order of their
 // rows, and a row has one for each pair of fits that cross there.

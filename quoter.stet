@@ -5,6 +5,7 @@ import ./fraction { Fraction, is_less }
 import ./margins { Margin }
 import ./multiples { is_multiple, is_step }
 import ./guarantees { residual }
+import ./problems { StepProblem, TripProblem, are_even, names_first_bad_step, names_first_uneven }
 import ./quantile { Problem, Report, is_share }
 import ./ranges { Range }
 import ./ranking { Ranking }
@@ -46,44 +47,6 @@ pub data Quote {
   // The positions of the predictors that are below or above all of the fitted ones, in rising
   // order.
   out_of_range: List<Size>,
-}
-
-// Why a quoter can't use the trips that it was given. Positions count from 0.
-pub type TripProblem =
-  // The trip to be quoted has to have this many predictors.
-  | wrong_predictor_count(Size)
-  // The position of the first trip with the wrong number of predictors, and the number needed.
-  | uneven_trip(Size, Size)
-  // The highest percentile, and the fewest trips that can set its margin.
-  | too_few_trips(Fraction, Integer)
-
-TripProblem is Shown {
-  fn text(self) -> Text {
-    match self {
-      :wrong_predictor_count(needed) => "a trip needs {needed.with_noun("predictor", "predictors")}"
-      :uneven_trip(trip, needed) =>
-        "trip {trip} should have {needed.with_noun("predictor", "predictors")}"
-      :too_few_trips(percentile, needed) =>
-        "there are too few trips to set margins: the percentile {percentile} needs {needed}"
-    }
-  }
-}
-
-// Why a quoter can't use the steps that it was given. Positions count from 0.
-pub type StepProblem =
-  // The list has to have this many entries, which is one for each percentile.
-  | wrong_step_count(Size)
-  // The position of the first step that's 0 or less.
-  | step_not_positive(Size)
-
-StepProblem is Shown {
-  fn text(self) -> Text {
-    match self {
-      :wrong_step_count(needed) =>
-        "the list of steps needs {needed.with_noun("entry", "entries")}, one for each percentile"
-      :step_not_positive(at) => "step {at} has to be above 0"
-    }
-  }
 }
 
 // Fits the observations just as `quantile.fit` does, and refuses the same input.
@@ -160,12 +123,16 @@ pub fn Quoter.with_margins(self, trips: [Observation]) -> Quoter fails TripProbl
     every at in 0..@margins.size { result.is_seldom_late(at, trips) }
   }
 
-  claim succeeds == (@are_even(trips) and @are_enough(trips.size))
+  claim succeeds == (are_even(trips, @ranges.size) and @are_enough(trips.size))
   claim if fails TripProblem(problem) {
-    if @are_even(trips) { @names_shortage(problem) } else { @names_first_uneven(problem, trips) }
+    if are_even(trips, @ranges.size) {
+      @names_shortage(problem)
+    } else {
+      names_first_uneven(problem, trips, @ranges.size)
+    }
   }
 
-  @check_trips(trips)
+  problems.check_trips(trips, @ranges.size)
   if @ranking.highest() is some(at) {
     percentile = @fitted.fits[at].percentile
     needed = margins.trips_needed(percentile)
@@ -209,23 +176,19 @@ pub fn Quoter.with_steps(self, steps: [Fraction?]) -> Quoter fails StepProblem {
     }
   }
 
-  if steps.size != @steps.size { fail :wrong_step_count(@steps.size) }
-  if steps.find_where(step => step is some(size) and size.numerator.sign() <= 0) is some(at) {
-    fail :step_not_positive(at)
-  }
-
+  problems.check_steps(steps, @steps.size)
   Quoter { ..self, steps, common_steps: stepping.common_steps(steps, @ranking) }
 }
 
 // Scores the promises that `quote` gives these trips, for each percentile in the order given.
 pub fn Quoter.score(self, trips: [Observation]) -> List<Score> fails TripProblem {
-  claim succeeds == @are_even(trips)
-  claim if fails TripProblem(problem) { @names_first_uneven(problem, trips) }
+  claim succeeds == are_even(trips, @ranges.size)
+  claim if fails TripProblem(problem) { names_first_uneven(problem, trips, @ranges.size) }
   claim if succeeds {
     result.size == @margins.size and every at, score in result { @is_score(score, at, trips) }
   }
 
-  @check_trips(trips)
+  problems.check_trips(trips, @ranges.size)
   var tallies = @fitted.fits.map(fit => Tally(fit.percentile))
   for done, trip in trips {
     invariant tallies.size == @margins.size
@@ -247,15 +210,6 @@ pub fn Quoter.score(self, trips: [Observation]) -> List<Score> fails TripProblem
   }
 
   scores
-}
-
-fn Quoter.check_trips(self, trips: [Observation]) fails TripProblem {
-  claim succeeds == @are_even(trips)
-  claim if fails TripProblem(problem) { @names_first_uneven(problem, trips) }
-
-  if trips.find_where(trip => trip.predictors.size != @ranges.size) is some(at) {
-    fail :uneven_trip(at, @ranges.size)
-  }
 }
 
 fn Quoter.promises(self, predictors: [Fraction]) -> List<Promise> {
@@ -484,20 +438,8 @@ spec fn Quoter.total_error(self, at: Int, trips: [Observation]) -> Ratio {
   @total_error(at, trips[..trips.size - 1]).plus(scoring.lopsided(miss, @percentile(at)))
 }
 
-spec fn Quoter.are_even(self, trips: [Observation]) -> Bool {
-  every trip in trips { trip.predictors.size == @ranges.size }
-}
-
 spec fn Quoter.are_enough(self, count: Int) -> Bool {
   every fit in @fitted.fits { margins.exact_rank(fit.percentile, count) <= count }
-}
-
-spec fn Quoter.names_first_uneven(self, problem: TripProblem, trips: [Observation]) -> Bool {
-  problem is :uneven_trip(at, needed)
-    and needed == @ranges.size
-    and at < trips.size
-    and trips[at].predictors.size != needed
-    and @are_even(trips[..at])
 }
 
 spec fn Quoter.names_shortage(self, problem: TripProblem) -> Bool {
@@ -505,11 +447,4 @@ spec fn Quoter.names_shortage(self, problem: TripProblem) -> Bool {
     and (any fit in @fitted.fits { fit.percentile == highest })
     and (every fit in @fitted.fits { not is_less(highest, fit.percentile) })
     and margins.is_fewest(needed.value(), highest)
-}
-
-spec fn names_first_bad_step(problem: StepProblem, steps: [Fraction?]) -> Bool {
-  problem is :step_not_positive(at)
-    and at < steps.size
-    and not is_step(steps[at])
-    and every step in steps[..at] { is_step(step) }
 }
