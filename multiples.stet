@@ -1,4 +1,5 @@
-// Whole multiples of a step, which is above 0. Where there's no step, any number will do.
+// The arithmetic of whole multiples, one number at a time. A step is above 0, and where there's no
+// step, any number will do.
 import big { Integer }
 import ./fraction { Fraction, is_less }
 import ./ratio { Ratio }

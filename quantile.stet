@@ -7,9 +7,10 @@ import ./crossings
 import ./dataset { Dataset }
 import ./fitting
 import ./fraction
-import ./margins
 import ./guarantees
+import ./margins
 import ./problems
+import ./promises
 import ./quoter
 import ./ratio
 import ./scoring
@@ -23,7 +24,7 @@ pub type Fraction = fraction.Fraction
 pub type Margin = margins.Margin
 pub type Observation = dataset.Observation
 pub type Positive = whole.Positive
-pub type Promise = quoter.Promise
+pub type Promise = promises.Promise
 pub type Quote = quoter.Quote
 pub type Quoter = quoter.Quoter
 pub type Ratio = ratio.Ratio  // This is only for claims.

@@ -2,10 +2,11 @@
 import big { Integer }
 import ./dataset { Observation }
 import ./fraction { Fraction, is_less }
+import ./guarantees { residual }
 import ./margins { Margin }
 import ./multiples { is_multiple, is_step }
-import ./guarantees { residual }
 import ./problems { StepProblem, TripProblem, are_even, names_first_bad_step, names_first_uneven }
+import ./promises { Promise, follow_leaders, times_of }
 import ./quantile { Problem, Report, is_share }
 import ./ranges { Range }
 import ./ranking { Ranking }
@@ -13,7 +14,7 @@ import ./ratio { Ratio }
 import ./scoring { Score, Tally }
 import ./stepping
 
-part proofs/lateness, proofs/raising, proofs/rounding, proofs/tallies
+part proofs/lateness, proofs/raising, proofs/tallies
 
 pub type Quoter {
   // There's one for each percentile, in the order that they were given.
@@ -34,12 +35,6 @@ pub type Quoter {
   }
   claim @steps.size == @margins.size and every step in @steps { is_step(step) }
   claim stepping.are_common(@common_steps, @steps, @ranking)
-
-// A percentile's own figure is its fit's prediction plus its margin. Its promise is the largest own
-// figure among the percentiles that are no higher, and is raised if that's strictly above its own.
-// It's then rounded up to any step, which doesn't count as raising. If that leaves it out of order,
-// it's raised to the first multiple that isn't.
-pub data Promise { time: Fraction, is_raised: Bool }
 
 pub data Quote {
   // There's one for each percentile, in the order that they were given.
@@ -97,7 +92,7 @@ pub fn Quoter.quote(self, predictors: [Fraction]) -> Quote fails TripProblem {
   claim if succeeds { ranges.are_outside(result.out_of_range, @ranges, predictors) }
 
   // A higher percentile's promise is never below a lower one's, and equal ones get equal promises.
-  claim if succeeds { @are_in_order(result.promises) }
+  claim if succeeds { @ranking.agrees_with(times_of(result.promises)) }
 
   // A promise is a whole multiple of any step, and no shorter than it would be without steps.
   claim if succeeds { @are_multiples_above(result.promises, predictors) }
@@ -212,71 +207,23 @@ pub fn Quoter.score(self, trips: [Observation]) -> List<Score> fails TripProblem
   scores
 }
 
+// Makes a trip's promises, for both `quote` and `score`.
 fn Quoter.promises(self, predictors: [Fraction]) -> List<Promise> {
   claim @are_promises(result, predictors)
   claim if @has_no_steps() { @are_exact(result, predictors) }
-  claim @are_in_order(result)
+  claim @ranking.agrees_with(times_of(result))
   claim @are_multiples_above(result, predictors)
 
-  exact = @exact_promises(predictors)
-  if @steps.all(step => step is none) { return exact }
-
-  stepped = @in_steps(exact)
-  proof steps_never_shorten(self, stepped, exact, predictors)
-  stepped
-}
-
-fn Quoter.in_steps(self, exact: [Promise]) -> List<Promise> {
-  proved require exact.size == @steps.size
-
-  claim @are_stepped(result, exact)
-
-  rounded = List.filled_by(exact.size, at => multiples.round_up(exact[at].time, @steps[at]))
-  if stepping.is_in_order(rounded, @ranking) {
-    promises = List.filled_by(exact.size, at => Promise { ..exact[at], time: rounded[at] })
-    proof rounding_is_enough(self, promises, exact, rounded)
-    return promises
-  }
-
-  times = stepping.put_in_order(rounded, @common_steps, @ranking)
-  promises = List.filled_by(exact.size, at => Promise {
-    time: times[at],
-    is_raised: exact[at].is_raised or times[at].compare(rounded[at]) > 0,
-  })
-
-  proof shortest_times_are_stepped(self, promises, exact, rounded, times)
-  promises
-}
-
-// The promises as they are without steps.
-fn Quoter.exact_promises(self, predictors: [Fraction]) -> List<Promise> {
-  claim @are_exact(result, predictors)
-  claim @are_in_order(result)
-
   figures = List.filled_by(@margins.size, at => @figure(at, predictors))
-  leaders = @ranking.leaders(figures)
-  promises = List.filled_by(figures.size, at => {
-    time = figures[leaders[at]]
-    Promise { time, is_raised: time.compare(figures[at]) > 0 }
-  })
-
-  prove every at, promise in promises { @is_exact(promise, at, predictors) } by {
-    leader_is_promised(self, leaders[at], at, figures, predictors)
-  }
-
-  prove every higher in 0..promises.size {
-    every lower in 0..promises.size {
-      if not is_less(@percentile(higher), @percentile(lower)) {
-        not is_less(promises[higher].time, promises[lower].time)
-      }
-    }
-  } by {
-    fraction.order_is_linear(@percentile(higher), @percentile(lower), @percentile(leaders[lower]))
-  }
-
-  promises
+  unrounded = promises.from_figures(figures, @ranking)
+  proof leaders_are_right(self, unrounded, figures, predictors)
+  spec before = unrounded
+  rounded = stepping.round(unrounded, @steps, @common_steps, @ranking)
+  proof steps_never_shorten(self, rounded, before, predictors)
+  rounded
 }
 
+// A percentile's *own figure* is its fit's prediction plus its margin.
 fn Quoter.figure(self, at: Size, predictors: [Fraction]) -> Fraction {
   claim result.value().same_as(@own_figure(at, predictors))
 
@@ -347,38 +294,7 @@ spec fn Quoter.promised(self, at: Int, predictors: [Fraction]) -> Ratio {
 
 spec fn Quoter.are_promises(self, promises: [Promise], predictors: [Fraction]) -> Bool {
   any exact: List<Promise> {
-    @are_exact(exact, predictors) and @are_stepped(promises, exact)
-  }
-}
-
-// The promises are the exact ones rounded up, if those are in order. In any case they're the
-// shortest multiples that are in order, and one that's above its own rounding is raised.
-spec fn Quoter.are_stepped(self, promises: [Promise], exact: [Promise]) -> Bool {
-  promises.size == exact.size == @steps.size
-    and (if @rounding_keeps_order(exact) {
-      every at, promise in promises { promise.time.value().same_as(@rounded(at, exact)) }
-    })
-    and stepping.are_shortest(times_of(promises), times_of(exact), @steps, @ranking)
-    and every at, promise in promises {
-      promise.is_raised
-        == (exact[at].is_raised or @rounded(at, exact).is_below(promise.time.value()))
-    }
-}
-
-spec fn times_of(promises: [Promise]) -> [Fraction] { promises.map(promise => promise.time) }
-
-spec fn Quoter.rounded(self, at: Int, exact: [Promise]) -> Ratio {
-  if not (0 <= at < exact.size == @steps.size) { return Ratio.of(0) }
-  multiples.rounded(exact[at].time, @steps[at])
-}
-
-spec fn Quoter.rounding_keeps_order(self, exact: [Promise]) -> Bool {
-  every higher in 0..@margins.size {
-    every lower in 0..@margins.size {
-      if not is_less(@percentile(higher), @percentile(lower)) {
-        not @rounded(higher, exact).is_below(@rounded(lower, exact))
-      }
-    }
+    @are_exact(exact, predictors) and stepping.are_rounded_from(promises, exact, @steps, @ranking)
   }
 }
 
@@ -386,17 +302,6 @@ spec fn Quoter.are_multiples_above(self, promises: [Promise], predictors: [Fract
   promises.size == @steps.size and every at, promise in promises {
     is_multiple(promise.time, @steps[at])
       and not promise.time.value().is_below(@exact_time(at, predictors))
-  }
-}
-
-// Equal percentiles are each no higher than the other, so their promises have to be equal.
-spec fn Quoter.are_in_order(self, promises: [Promise]) -> Bool {
-  promises.size == @margins.size and every higher in 0..promises.size {
-    every lower in 0..promises.size {
-      if not is_less(@percentile(higher), @percentile(lower)) {
-        not is_less(promises[higher].time, promises[lower].time)
-      }
-    }
   }
 }
 

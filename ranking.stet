@@ -76,6 +76,18 @@ internal fn Ranking.leaders(self, figures: [Fraction]) -> List<Size> {
   @reaches.map(reach => so_far[reach - 1])
 }
 
+// No time is below a lower percentile's. Equal percentiles are each no higher than the other, so
+// their times have to be equal.
+internal spec fn Ranking.agrees_with(self, times: [Fraction]) -> Bool {
+  times.size == @percentiles.size and every higher in 0..times.size {
+    every lower in 0..times.size {
+      if not is_less(@percentiles[higher], @percentiles[lower]) {
+        not is_less(times[higher], times[lower])
+      }
+    }
+  }
+}
+
 internal spec fn Ranking.leads(self, leader: Int, at: Int, figures: [Fraction]) -> Bool {
   0 <= leader < figures.size == @percentiles.size
     and 0 <= at < figures.size

@@ -57,7 +57,7 @@ proof fn neighbors_settle_order(times: [Fraction], ranking: Ranking) {
   require times.size == ranking.percentiles.size
   require every place in 1..ranking.order.size { follows(place - 1, place, times, ranking) }
 
-  claim are_in_order(times, ranking)
+  claim ranking.agrees_with(times)
 
   prove every higher in 0..times.size {
     every lower in 0..times.size {

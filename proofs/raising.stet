@@ -1,4 +1,5 @@
-// Why one pass in order of the percentiles finds the same promises as a search of them all.
+// Why one pass in order of the percentiles finds the same promises as a search of them all,
+// and why steps never take one below that.
 part of quoter
 
 proof fn search_finds_largest(quoter: Quoter, count: Int, at: Int, predictors: [Fraction]) {
@@ -55,4 +56,54 @@ proof fn leader_is_promised(
   )
   prove not time.is_below(figures[best].value())
   prove not promised.is_below(quoter.own_figure(leader, predictors))
+}
+
+proof fn leaders_are_right(
+  quoter: Quoter,
+  promises: [Promise],
+  figures: [Fraction],
+  predictors: [Fraction],
+) {
+  require follow_leaders(promises, figures, quoter.ranking), figures.size == quoter.margins.size
+  require every each, figure in figures {
+    figure.value().same_as(quoter.own_figure(each, predictors))
+  }
+
+  claim quoter.are_exact(promises, predictors)
+
+  prove every at, promise in promises {
+    every leader in 0..figures.size {
+      if quoter.ranking.leads(leader, at, figures) and promise.time == figures[leader] {
+        quoter.is_exact(promise, at, predictors)
+      }
+    }
+  } by {
+    leader_is_promised(quoter, leader, at, figures, predictors)
+  }
+}
+
+proof fn steps_never_shorten(
+  quoter: Quoter,
+  promises: [Promise],
+  unrounded: [Promise],
+  predictors: [Fraction],
+) {
+  require quoter.are_exact(unrounded, predictors),
+    stepping.are_rounded_from(promises, unrounded, quoter.steps, quoter.ranking)
+
+  claim quoter.are_multiples_above(promises, predictors)
+    and quoter.ranking.agrees_with(times_of(promises))
+
+  prove every at, promise in promises {
+    is_multiple(promise.time, quoter.steps[at])
+      and not promise.time.value().is_below(quoter.exact_time(at, predictors))
+  } by {
+    prove times_of(promises)[at] == promise.time and times_of(unrounded)[at] == unrounded[at].time
+    ratio.order_ignores_spelling(
+      unrounded[at].time.value(),
+      quoter.exact_time(at, predictors),
+      promise.time.value(),
+      promise.time.value(),
+    )
+  }
 }
