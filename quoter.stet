@@ -1,4 +1,7 @@
 // Turns the fits of old trips into promises for new ones.
+//
+// This file has the public calls, and `Quoter.promises` shows how a quote is made. The spec
+// functions that their claims use are in quoter_rules.stet.
 import big { Integer }
 import ./dataset { Observation }
 import ./fraction { Fraction, is_less }
@@ -14,7 +17,7 @@ import ./ratio { Ratio }
 import ./scoring { Score, Tally }
 import ./stepping
 
-part proofs/lateness, proofs/raising, proofs/tallies
+part quoter_rules, proofs/lateness, proofs/raising, proofs/tallies
 
 pub type Quoter {
   // There's one for each percentile, in the order that they were given.
@@ -83,10 +86,10 @@ pub fn Quoter.report(self) -> read Report { @fitted.value }
 pub fn Quoter.quote(self, predictors: [Fraction]) -> Quote fails TripProblem {
   claim fails == (predictors.size != @ranges.size)
   claim if fails TripProblem(problem) { problem == :wrong_predictor_count(@ranges.size) }
-  claim if succeeds { @are_promises(result.promises, predictors) }
-  claim if succeeds and @has_no_steps() { @are_exact(result.promises, predictors) }
+  claim if succeeds { @are_right_with_steps(result.promises, predictors) }
+  claim if succeeds and @has_no_steps() { @are_right_without_steps(result.promises, predictors) }
   claim if succeeds {
-    every at, promise in result.promises { promise.time.value() == @promised(at, predictors) }
+    every at, promise in result.promises { promise.time.value() == @quoted_time(at, predictors) }
   }
 
   claim if succeeds { ranges.are_outside(result.out_of_range, @ranges, predictors) }
@@ -209,8 +212,8 @@ pub fn Quoter.score(self, trips: [Observation]) -> List<Score> fails TripProblem
 
 // Makes a trip's promises, for both `quote` and `score`.
 fn Quoter.promises(self, predictors: [Fraction]) -> List<Promise> {
-  claim @are_promises(result, predictors)
-  claim if @has_no_steps() { @are_exact(result, predictors) }
+  claim @are_right_with_steps(result, predictors)
+  claim if @has_no_steps() { @are_right_without_steps(result, predictors) }
   claim @ranking.agrees_with(times_of(result))
   claim @are_multiples_above(result, predictors)
 
@@ -239,117 +242,4 @@ fn Quoter.figure(self, at: Size, predictors: [Fraction]) -> Fraction {
   }
 
   figure
-}
-
-spec fn Quoter.percentile(self, at: Int) -> Fraction {
-  require 0 <= at < @margins.size
-
-  @fitted.fits[at].percentile
-}
-
-spec fn Quoter.own_figure(self, at: Int, predictors: [Fraction]) -> Ratio {
-  if not (0 <= at < @margins.size) { return Ratio.of(0) }
-  @fitted.fits[at].height(predictors).plus(@margins[at].amount.value())
-}
-
-// The largest own figure among the percentiles that are no higher than the one at this position.
-spec fn Quoter.exact_time(self, at: Int, predictors: [Fraction]) -> Ratio {
-  @own_figure(@largest_of_first(@margins.size, at, predictors), predictors)
-}
-
-// Starts from `at`, and moves to any of the first `count` that's no higher and has a larger figure.
-spec fn Quoter.largest_of_first(self, count: Int, at: Int, predictors: [Fraction]) -> Int {
-  decreases max(count, 0)
-
-  if not (0 < count <= @margins.size and 0 <= at < @margins.size) { return at }
-  (best, next) = (@largest_of_first(count - 1, at, predictors), count - 1)
-  is_larger = @own_figure(best, predictors).is_below(@own_figure(next, predictors))
-  if is_larger and not is_less(@percentile(at), @percentile(next)) { next } else { best }
-}
-
-spec fn Quoter.are_exact(self, promises: [Promise], predictors: [Fraction]) -> Bool {
-  promises.size == @margins.size
-    and every at, promise in promises { @is_exact(promise, at, predictors) }
-}
-
-spec fn Quoter.is_exact(self, promise: Promise, at: Int, predictors: [Fraction]) -> Bool {
-  promise.time.value().same_as(@exact_time(at, predictors))
-    and promise.is_raised == @own_figure(at, predictors).is_below(promise.time.value())
-}
-
-spec fn Quoter.has_no_steps(self) -> Bool {
-  every step in @steps { step is none }
-}
-
-// The time that `quote` gives. Its claims say what that is.
-spec fn Quoter.promised(self, at: Int, predictors: [Fraction]) -> Ratio {
-  claim not result.is_below(@exact_time(at, predictors))
-
-  if @promises(predictors) returns promises {
-    if 0 <= at < promises.size { return promises[at].time.value() }
-  }
-
-  @exact_time(at, predictors)
-}
-
-spec fn Quoter.are_promises(self, promises: [Promise], predictors: [Fraction]) -> Bool {
-  any exact: List<Promise> {
-    @are_exact(exact, predictors) and stepping.are_rounded_from(promises, exact, @steps, @ranking)
-  }
-}
-
-spec fn Quoter.are_multiples_above(self, promises: [Promise], predictors: [Fraction]) -> Bool {
-  promises.size == @steps.size and every at, promise in promises {
-    is_multiple(promise.time, @steps[at])
-      and not promise.time.value().is_below(@exact_time(at, predictors))
-  }
-}
-
-spec fn Quoter.is_late(self, at: Int, trip: Observation) -> Bool {
-  @promised(at, trip.predictors).is_below(trip.outcome.value())
-}
-
-spec fn Quoter.count_late(self, at: Int, trips: [Observation]) -> Int {
-  trips.count(trip => @is_late(at, trip))
-}
-
-spec fn Quoter.is_seldom_late(self, at: Int, trips: [Observation]) -> Bool {
-  if not (0 <= at < @margins.size) { return false }
-  share = @percentile(at).value()
-  @count_late(at, trips) * share.bottom <= (share.bottom - share.top) * trips.size
-}
-
-spec fn Quoter.is_score(self, score: Score, at: Int, trips: [Observation]) -> Bool {
-  score.on_time == trips.size - @count_late(at, trips)
-    and @are_late(score.late, at, trips)
-    and score.loss.value().same_as(@total_error(at, trips))
-}
-
-// The positions are just those of the late trips, in rising order.
-spec fn Quoter.are_late(self, positions: [Size], at: Int, trips: [Observation]) -> Bool {
-  (every each in positions { each < trips.size and @is_late(at, trips[each]) })
-    and (every position, trip in trips {
-      if @is_late(at, trip) {
-        any each in positions { each == position }
-      }
-    })
-    and every later in 1..positions.size { positions[later - 1] < positions[later] }
-}
-
-spec fn Quoter.total_error(self, at: Int, trips: [Observation]) -> Ratio {
-  if trips.size == 0 or not (0 <= at < @margins.size) { return Ratio.of(0) }
-  last = trips[trips.size - 1]
-  miss = last.outcome.value().minus(@promised(at, last.predictors))
-  @total_error(at, trips[..trips.size - 1]).plus(scoring.lopsided(miss, @percentile(at)))
-}
-
-spec fn Quoter.are_enough(self, count: Int) -> Bool {
-  every fit in @fitted.fits { margins.exact_rank(fit.percentile, count) <= count }
-}
-
-spec fn Quoter.names_shortage(self, problem: TripProblem) -> Bool {
-  problem is :too_few_trips(highest, needed)
-    and (any fit in @fitted.fits { fit.percentile == highest })
-    and (every fit in @fitted.fits { not is_less(highest, fit.percentile) })
-    and margins.is_fewest(needed.value(), highest)
 }

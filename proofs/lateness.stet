@@ -15,11 +15,11 @@ proof fn late_trips_exceed_margin(quoter: Quoter, at: Int, trips: [Observation])
     late_trips_exceed_margin(quoter, at, trips[..trips.size - 1])
     own = quoter.own_figure(at, trip.predictors)
     search_finds_largest(quoter, quoter.margins.size, at, trip.predictors)
-    exact = quoter.exact_time(at, trip.predictors)
+    exact = quoter.time_without_steps(at, trip.predictors)
     prove not exact.is_below(own)
-    ratio.order_is_linear(quoter.promised(at, trip.predictors), exact, own)
-    prove not quoter.promised(at, trip.predictors).is_below(own)
-    ratio.order_is_linear(quoter.promised(at, trip.predictors), own, trip.outcome.value())
+    ratio.order_is_linear(quoter.quoted_time(at, trip.predictors), exact, own)
+    prove not quoter.quoted_time(at, trip.predictors).is_below(own)
+    ratio.order_is_linear(quoter.quoted_time(at, trip.predictors), own, trip.outcome.value())
     prove own.is_below(trip.outcome.value()) == amount.is_below(residual(fit, trip))
   }
 }

@@ -41,13 +41,13 @@ proof fn leader_is_promised(
     figure.value().same_as(quoter.own_figure(each, predictors))
   }
 
-  claim figures[leader].value().same_as(quoter.exact_time(at, predictors))
+  claim figures[leader].value().same_as(quoter.time_without_steps(at, predictors))
   claim is_less(figures[at], figures[leader])
     == quoter.own_figure(at, predictors).is_below(figures[leader].value())
 
   search_finds_largest(quoter, quoter.margins.size, at, predictors)
   best = quoter.largest_of_first(quoter.margins.size, at, predictors)
-  (time, promised) = (figures[leader].value(), quoter.exact_time(at, predictors))
+  (time, promised) = (figures[leader].value(), quoter.time_without_steps(at, predictors))
   ratio.order_ignores_spelling(
     time,
     quoter.own_figure(leader, predictors),
@@ -69,12 +69,12 @@ proof fn leaders_are_right(
     figure.value().same_as(quoter.own_figure(each, predictors))
   }
 
-  claim quoter.are_exact(promises, predictors)
+  claim quoter.are_right_without_steps(promises, predictors)
 
   prove every at, promise in promises {
     every leader in 0..figures.size {
       if quoter.ranking.leads(leader, at, figures) and promise.time == figures[leader] {
-        quoter.is_exact(promise, at, predictors)
+        quoter.is_right_without_steps(promise, at, predictors)
       }
     }
   } by {
@@ -88,7 +88,7 @@ proof fn steps_never_shorten(
   unrounded: [Promise],
   predictors: [Fraction],
 ) {
-  require quoter.are_exact(unrounded, predictors),
+  require quoter.are_right_without_steps(unrounded, predictors),
     stepping.are_rounded_from(promises, unrounded, quoter.steps, quoter.ranking)
 
   claim quoter.are_multiples_above(promises, predictors)
@@ -96,12 +96,12 @@ proof fn steps_never_shorten(
 
   prove every at, promise in promises {
     is_multiple(promise.time, quoter.steps[at])
-      and not promise.time.value().is_below(quoter.exact_time(at, predictors))
+      and not promise.time.value().is_below(quoter.time_without_steps(at, predictors))
   } by {
     prove times_of(promises)[at] == promise.time and times_of(unrounded)[at] == unrounded[at].time
     ratio.order_ignores_spelling(
       unrounded[at].time.value(),
-      quoter.exact_time(at, predictors),
+      quoter.time_without_steps(at, predictors),
       promise.time.value(),
       promise.time.value(),
     )

@@ -19,13 +19,13 @@ proof fn tally_advances(
   time: Fraction,
 ) {
   require trips.size > 0, quoter.is_tally(before, at, trips[..trips.size - 1])
-  require time.value().same_as(quoter.promised(at, trips[trips.size - 1].predictors))
+  require time.value().same_as(quoter.quoted_time(at, trips[trips.size - 1].predictors))
   require after.follows(before, trips[trips.size - 1].outcome, time)
 
   claim quoter.is_tally(after, at, trips)
 
   (earlier, trip) = (trips[..trips.size - 1], trips[trips.size - 1])
-  (outcome, promised) = (trip.outcome.value(), quoter.promised(at, trip.predictors))
+  (outcome, promised) = (trip.outcome.value(), quoter.quoted_time(at, trip.predictors))
   ratio.order_ignores_spelling(time.value(), promised, outcome, outcome)
   prove is_less(time, trip.outcome) == quoter.is_late(at, trip)
   prove quoter.count_late(at, trips)
