@@ -11,27 +11,30 @@ pub data Observation { predictors: List<Fraction>, outcome: Fraction }
 // need no weights, but a few awkward fractions would then lengthen every number in every pivot.
 pub data Row { terms: List<Integer>, outcome: Integer, multiplier: Positive }
 
-// A row has a term for each coefficient, and the intercept's comes first. Multiplying a row's
+// A row has a term for each coefficient, and any intercept's comes first. Multiplying a row's
 // number by its weight, over the weights' denominator, gives back the caller's.
-pub data Dataset { rows: List<Row>, width: Size, weights: Weights }
+pub data Dataset { rows: List<Row>, width: Size, has_intercept: Bool, weights: Weights }
   where every row in rows { row.terms.size == width }
 
 pub fn Dataset.new(observations: [Observation], has_intercept: Bool) -> Dataset {
   require not observations.is_empty()
   require every each in observations { each.predictors.size == observations[0].predictors.size }
 
-  claim result.stands_for(observations, has_intercept)
+  claim result.has_intercept == has_intercept and result.stands_for(observations)
 
   rows = observations.map(observation => Row(observation, has_intercept))
   Dataset {
     rows,
     width: observations[0].predictors.size + Int(has_intercept),
+    has_intercept,
     weights: Weights(rows.map(row => row.multiplier)),
   }
 }
 
-pub fn Dataset.of_rows(take rows: List<Row>, width: Size) -> Dataset {
-  Dataset { weights: Weights(rows.map(row => row.multiplier)), rows, width }
+// A dataset of other rows, for the same coefficients.
+pub fn Dataset.with_rows(self, take rows: List<Row>) -> Dataset {
+  weights = Weights(rows.map(row => row.multiplier))
+  Dataset { rows, width: @width, has_intercept: @has_intercept, weights }
 }
 
 // The rows' positions, from the one that takes the fewest machine words to the one with the most.
@@ -68,9 +71,9 @@ fn scaled(number: Fraction, multiplier: Positive) -> Integer {
   number.numerator.mul(whole.divide_exactly(multiplier, number.denominator))
 }
 
-pub spec fn Dataset.stands_for(self, observations: [Observation], has_intercept: Bool) -> Bool {
+pub spec fn Dataset.stands_for(self, observations: [Observation]) -> Bool {
   @rows.size == observations.size and every at, row in @rows {
-    row.stands_for(observations[at], has_intercept)
+    row.stands_for(observations[at], @has_intercept)
       and @weights.exact(at) * row.multiplier.value() == @weights.denominator.value()
   }
 }

@@ -81,7 +81,7 @@ fn fit_sample(
 
   claim basis.is_for(dataset)
 
-  small = Dataset.of_rows(sample.map(at => dataset.rows[at]) + [rest], dataset.width)
+  small = dataset.with_rows(sample.map(at => dataset.rows[at]) + [rest])
   start = basis.pins.map(pin => Size(sample.partition_point(at => at < pin.row)))
   var small_basis = Basis(small, start) catch _ { panic("the basis's rows fix a plane") }
   solution = simplex.solve(edit small_basis, small, percentile)

@@ -41,12 +41,11 @@ internal fn find(
   edit sketch: Sketch,
   dataset: Dataset,
   percentile: Fraction,
-  has_intercept: Bool,
 ) -> Fit {
   proved require basis.is_for(dataset)
 
   claim basis.is_for(dataset)
-  claim result.percentile == percentile and result.is_sound(dataset, has_intercept)
+  claim result.percentile == percentile and result.is_sound(dataset)
 
   solution = sketch.solve(edit basis, dataset, percentile)
   plane = solution.plane
@@ -60,7 +59,7 @@ internal fn find(
 
   proof certificate.support_leaves_one_plane(plane, solution.support, dataset)
 
-  if has_intercept and not certificate.is_within_shares(plane, dataset, percentile) {
+  if dataset.has_intercept and not certificate.is_within_shares(plane, dataset, percentile) {
     panic("the least loss leaves each side within its share")
   }
 
@@ -68,13 +67,13 @@ internal fn find(
   loss_denominator = plane.denominator.mul(dataset.weights.denominator).mul(percentile.denominator)
   fit = Fit {
     percentile,
-    intercept: if has_intercept { coefficients[0] } else { Fraction.from_int(0) },
-    slopes: coefficients[Int(has_intercept)..],
+    intercept: if dataset.has_intercept { coefficients[0] } else { Fraction.from_int(0) },
+    slopes: coefficients[Int(dataset.has_intercept)..],
     support: solution.support,
     loss: fraction.in_lowest_terms(plane.loss(dataset, percentile), loss_denominator),
   }
 
-  prove fit.is_sound_by(plane, dataset, has_intercept)
+  prove fit.is_sound_by(plane, dataset)
   fit
 }
 
@@ -139,38 +138,30 @@ pub spec fn Fit.height(self, predictors: [Fraction]) -> Ratio {
 }
 
 // The coefficients that the caller sees are those of a plane that keeps all of the guarantees.
-internal spec fn Fit.is_sound(self, dataset: Dataset, has_intercept: Bool) -> Bool {
-  any plane: Plane { @is_sound_by(plane, dataset, has_intercept) }
+internal spec fn Fit.is_sound(self, dataset: Dataset) -> Bool {
+  any plane: Plane { @is_sound_by(plane, dataset) }
 }
 
-internal spec fn Fit.is_sound_by(
-  self,
-  plane: Plane,
-  dataset: Dataset,
-  has_intercept: Bool,
-) -> Bool {
-  @shows_plane(plane, dataset, has_intercept)
+internal spec fn Fit.is_sound_by(self, plane: Plane, dataset: Dataset) -> Bool {
+  @shows_plane(plane, dataset)
     and @loss.value().same_as(@scaled_loss(plane, dataset, dataset.rows.size))
     and certificate.has_least_loss(plane, dataset, @percentile)
     and certificate.rests_on(plane, @support, dataset)
     and certificate.is_only_plane_on(plane, @support, dataset)
-    and if has_intercept { certificate.keeps_shares(plane, dataset.rows, @percentile) }
+    and if dataset.has_intercept { certificate.keeps_shares(plane, dataset.rows, @percentile) }
 }
 
-internal spec fn Fit.shows_plane(
-  self,
-  plane: Plane,
-  dataset: Dataset,
-  has_intercept: Bool,
-) -> Bool {
+internal spec fn Fit.shows_plane(self, plane: Plane, dataset: Dataset) -> Bool {
   plane.numerators.size == dataset.width
-    and @slopes.size + Int(has_intercept) == dataset.width
-    and (if has_intercept {
+    and @slopes.size + Int(dataset.has_intercept) == dataset.width
+    and (if dataset.has_intercept {
       is_coefficient(@intercept, plane, 0)
     } else {
       @intercept.numerator.value() == 0
     })
-    and (every at, slope in @slopes { is_coefficient(slope, plane, at + Int(has_intercept)) })
+    and (every at, slope in @slopes {
+      is_coefficient(slope, plane, at + Int(dataset.has_intercept))
+    })
 }
 
 // The plane's loss on the dataset's first `count` rows, in the caller's units.

@@ -71,8 +71,7 @@ pub fn fit(
   claim terminates
   claim if succeeds {
     result.fits.size == percentiles.size and every at, each in result.fits {
-      each.percentile == percentiles[at]
-        and each.is_sound(Dataset(observations, has_intercept), has_intercept)
+      each.percentile == percentiles[at] and each.is_sound(Dataset(observations, has_intercept))
     }
   }
 
@@ -106,7 +105,7 @@ pub fn fit(
 
   check_input(observations, percentiles, has_intercept)
   dataset = Dataset(observations, has_intercept)
-  var sketch = Sketch(observations, has_intercept)
+  var sketch = Sketch(observations, dataset)
   var basis = Basis(dataset, sketch.starting_rows(dataset, percentiles)) catch dependent {
     fail :dependent_predictor(dependent.column - Int(has_intercept))
   }
@@ -116,11 +115,11 @@ pub fn fit(
   for done, percentile in percentiles {
     invariant fits.size == done and basis.is_for(dataset)
 
-    fits.push(fitting.find(edit basis, edit sketch, dataset, percentile, has_intercept))
+    fits.push(fitting.find(edit basis, edit sketch, dataset, percentile))
   }
 
   prove every each in fits { guarantees.are_kept(each, observations, has_intercept) } by {
-    guarantees.sound_fit_keeps_them(each, observations, dataset, has_intercept)
+    guarantees.sound_fit_keeps_them(each, observations, dataset)
   }
 
   Report { crossings: crossings.find(fits, observations), fits }

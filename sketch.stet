@@ -16,20 +16,14 @@ import ./whole
 const precisions: List<Size> = [32, 64, 128, 256]
 
 // There's no basis if rounding has left a predictor dependent on the others.
-internal type Sketch {
-  observations: [Observation],
-  has_intercept: Bool,
-  bits: Size,
-  rounded: Dataset,
-  basis: Basis?,
-}
+internal type Sketch { observations: [Observation], bits: Size, rounded: Dataset, basis: Basis? }
   claim if @basis is some(own) { own.is_for(@rounded) }
 
-internal fn Sketch.new(observations: [Observation], has_intercept: Bool) -> Sketch {
+internal fn Sketch.new(observations: [Observation], dataset: Dataset) -> Sketch {
   outcomes = observations.map(each => Quotient.of(each.outcome))
-  rounded = rounded_data(observations, has_intercept, outcomes, precisions[0])
+  rounded = rounded_data(observations, dataset, outcomes, precisions[0])
   basis: Basis? = Basis(rounded) catch _ { none }
-  Sketch { observations, has_intercept, bits: precisions[0], rounded, basis }
+  Sketch { observations, bits: precisions[0], rounded, basis }
 }
 
 // Draws the sketch again, with the exact residuals from this basis's plane as its outcomes. That
@@ -42,20 +36,20 @@ fn Sketch.refine(edit self, exact: Basis, dataset: Dataset, least_bits: Size) {
   })
 
   @bits = max(@bits, least_bits)
-  @rounded = rounded_data(@observations, @has_intercept, outcomes, @bits)
+  @rounded = rounded_data(@observations, dataset, outcomes, @bits)
   @basis = Basis(@rounded, exact.support()) catch _ { none }
 }
 
 // Outcomes get twice the bits, since they don't lengthen a basis.
 fn rounded_data(
   observations: [Observation],
-  has_intercept: Bool,
+  dataset: Dataset,
   outcomes: [Quotient],
   bits: Size,
 ) -> Dataset {
   var rows = List<Row>()
   for outcome in take coarse.in_whole_units(outcomes, 2 * bits) {
-    terms = List.filled(Int(has_intercept), whole.one())
+    terms = List.filled(Int(dataset.has_intercept), whole.one())
     rows.push(Row { terms, outcome, multiplier: whole.one() })
   }
 
@@ -65,7 +59,7 @@ fn rounded_data(
     for at, term in take coarse.in_whole_units(given, bits) { rows[at].terms.push(term) }
   }
 
-  Dataset.of_rows(rows, predictor_count + Int(has_intercept))
+  dataset.with_rows(rows)
 }
 
 // The rows to prefer for the first exact basis, where a long one would slow every pivot.

@@ -29,7 +29,7 @@ test "a sketch never changes the plane or its support" (
   observations = rows.map(row => observation_of(trapped(edit rng, row, trap, zeros)))
   dataset = Dataset(observations, has_intercept)
   var plain = Basis(dataset) catch _ { return }
-  var guided = Basis(dataset), sketch = Sketch(observations, has_intercept)
+  var guided = Basis(dataset), sketch = Sketch(observations, dataset)
   for percent in [50, 1, 90] {
     expect sketch.solve(edit guided, dataset, Fraction.percent(percent))
       == simplex.solve(edit plain, dataset, Fraction.percent(percent))
@@ -40,7 +40,7 @@ test "a sketch never changes the plane or its support" (
 test "a refined sketch sees differences that rounding had hidden" {
   observations = [4, 1, 5, 3, 2].map(n => observation_of([number("7.{"0".repeat(40)}{n}")]))
   (dataset, median) = (Dataset(observations, true), Fraction.percent(50))
-  var sketch = Sketch(observations, true)
+  var sketch = Sketch(observations, dataset)
   expect sketch.best_rows(median) != [3]
   sketch.refine(Basis(dataset), dataset, precisions[0])
   expect sketch.best_rows(median) == [3]

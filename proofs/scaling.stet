@@ -7,11 +7,10 @@ spec fn scales(
   observation: Observation,
   row: Row,
   dataset: Dataset,
-  has_intercept: Bool,
 ) -> Bool {
   row.terms.size == dataset.width
-    and row.stands_for(observation, has_intercept)
-    and fit.shows_plane(plane, dataset, has_intercept)
+    and row.stands_for(observation, dataset.has_intercept)
+    and fit.shows_plane(plane, dataset)
 }
 
 // A number in the units of this row and this plane.
@@ -30,21 +29,20 @@ proof fn height_is_scaled(
   observation: Observation,
   row: Row,
   dataset: Dataset,
-  has_intercept: Bool,
   count: Int,
 ) {
-  require scales(fit, plane, observation, row, dataset, has_intercept)
+  require scales(fit, plane, observation, row, dataset)
   require 0 <= count <= observation.predictors.size
   decreases count
 
   claim fit.height(observation.predictors[..count])
-    .same_as(unscaled(first_terms(plane, row, count + Int(has_intercept)), plane, row))
+    .same_as(unscaled(first_terms(plane, row, count + Int(dataset.has_intercept)), plane, row))
 
   multiplier = row.multiplier.value()
   if count > 0 {
     last = count - 1
-    column = last + Int(has_intercept)
-    height_is_scaled(fit, plane, observation, row, dataset, has_intercept, last)
+    column = last + Int(dataset.has_intercept)
+    height_is_scaled(fit, plane, observation, row, dataset, last)
     (slope, predictor) = (fit.slopes[last].value(), observation.predictors[last].value())
     coefficient = Ratio { top: plane.numerators[column].value(), bottom: plane.denominator.value() }
 
@@ -65,15 +63,12 @@ proof fn residual_is_scaled(
   observation: Observation,
   row: Row,
   dataset: Dataset,
-  has_intercept: Bool,
 ) {
-  require scales(fit, plane, observation, row, dataset, has_intercept)
+  require scales(fit, plane, observation, row, dataset)
 
   claim residual(fit, observation).same_as(unscaled(plane.exact_residual(row), plane, row))
 
-  height_is_scaled(
-    fit, plane, observation, row, dataset, has_intercept, observation.predictors.size,
-  )
+  height_is_scaled(fit, plane, observation, row, dataset, observation.predictors.size)
   prove plane.denominator.value() * row.multiplier.value() > 0
   outcome = unscaled(row.outcome.value() * plane.denominator.value(), plane, row)
   height = unscaled(whole.dot_value(row.terms, plane.numerators), plane, row)
@@ -93,17 +88,15 @@ proof fn error_is_scaled(
   plane: Plane,
   observations: [Observation],
   dataset: Dataset,
-  has_intercept: Bool,
   at: Int,
 ) {
-  require dataset.stands_for(observations, has_intercept),
-    fit.shows_plane(plane, dataset, has_intercept)
+  require dataset.stands_for(observations), fit.shows_plane(plane, dataset)
   require 0 <= at < observations.size
 
   claim error(fit, observations[at]).same_as(scaled_error(fit, plane, dataset, at))
 
   (observation, row) = (observations[at], dataset.rows[at])
-  residual_is_scaled(fit, plane, observation, row, dataset, has_intercept)
+  residual_is_scaled(fit, plane, observation, row, dataset)
   miss = residual(fit, observation)
   scaled = unscaled(plane.exact_residual(row), plane, row)
   prove (miss.top >= 0) == (scaled.top >= 0)
@@ -124,11 +117,9 @@ proof fn loss_is_scaled(
   plane: Plane,
   observations: [Observation],
   dataset: Dataset,
-  has_intercept: Bool,
   count: Int,
 ) {
-  require dataset.stands_for(observations, has_intercept),
-    fit.shows_plane(plane, dataset, has_intercept)
+  require dataset.stands_for(observations), fit.shows_plane(plane, dataset)
   require 0 <= count <= observations.size
   decreases count
 
@@ -136,8 +127,8 @@ proof fn loss_is_scaled(
 
   if count > 0 {
     last = count - 1
-    loss_is_scaled(fit, plane, observations, dataset, has_intercept, last)
-    error_is_scaled(fit, plane, observations, dataset, has_intercept, last)
+    loss_is_scaled(fit, plane, observations, dataset, last)
+    error_is_scaled(fit, plane, observations, dataset, last)
     before = total_error(fit, observations[..last])
     ratio.tops_add(
       before,
@@ -173,20 +164,15 @@ proof fn sides_are_counted_alike(
   }
 }
 
-internal proof fn sound_fit_keeps_them(
-  fit: Fit,
-  observations: [Observation],
-  dataset: Dataset,
-  has_intercept: Bool,
-) {
-  require dataset.stands_for(observations, has_intercept), fit.is_sound(dataset, has_intercept)
+internal proof fn sound_fit_keeps_them(fit: Fit, observations: [Observation], dataset: Dataset) {
+  require dataset.stands_for(observations), fit.is_sound(dataset)
 
-  claim are_kept(fit, observations, has_intercept)
+  claim are_kept(fit, observations, dataset.has_intercept)
 
   prove every plane: Plane {
-    if fit.is_sound_by(plane, dataset, has_intercept) { are_kept(fit, observations, has_intercept) }
+    if fit.is_sound_by(plane, dataset) { are_kept(fit, observations, dataset.has_intercept) }
   } by {
-    its_plane_keeps_them(fit, plane, observations, dataset, has_intercept)
+    its_plane_keeps_them(fit, plane, observations, dataset)
   }
 }
 
@@ -195,22 +181,20 @@ proof fn its_plane_keeps_them(
   plane: Plane,
   observations: [Observation],
   dataset: Dataset,
-  has_intercept: Bool,
 ) {
-  require dataset.stands_for(observations, has_intercept),
-    fit.is_sound_by(plane, dataset, has_intercept)
+  require dataset.stands_for(observations), fit.is_sound_by(plane, dataset)
 
-  claim are_kept(fit, observations, has_intercept)
+  claim are_kept(fit, observations, dataset.has_intercept)
 
   prove every at, row in dataset.rows {
     (residual(fit, observations[at]).top < 0) == (plane.exact_residual(row) < 0)
       and (residual(fit, observations[at]).top > 0) == (plane.exact_residual(row) > 0)
   } by {
-    residual_is_scaled(fit, plane, observations[at], row, dataset, has_intercept)
+    residual_is_scaled(fit, plane, observations[at], row, dataset)
   }
 
   sides_are_counted_alike(fit, plane, observations, dataset.rows, observations.size)
-  loss_is_scaled(fit, plane, observations, dataset, has_intercept, observations.size)
+  loss_is_scaled(fit, plane, observations, dataset, observations.size)
   ratio.sameness_carries(
     fit.loss.value(),
     fit.scaled_loss(plane, dataset, dataset.rows.size),
