@@ -96,8 +96,8 @@ internal fn Basis.move_to(edit self, dataset: Dataset, rows: [Size]) {
   }
 }
 
-// Moves the pin at `slot` to the row `entering`, where its lift mustn't be 0. If this or `solve`
-// were `pub`, its `proved require` would have each importer prove the whole package again.
+// Moves the pin at `slot` to the row `entering`, where its lift mustn't be 0. If this were `pub`,
+// its `proved require` would have each importer prove the whole package again.
 internal fn Basis.swap(edit self, dataset: Dataset, slot: Size, entering: Size) {
   proved require @is_for(dataset)
 

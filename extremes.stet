@@ -5,11 +5,10 @@
 // row's so long as they stay on the crowded side, so once they all do, the sample's best plane is
 // the data's. Until then, some of the *strays* join the sample, as in Clarkson's algorithm.
 import big { Integer }
-import ./basis { Basis }
 import ./dataset { Dataset, Row }
 import ./fraction { Fraction }
 import ./plane { Plane }
-import ./simplex { Side }
+import ./simplex { Side, Simplex }
 import ./whole
 
 // Nearer the middle than this many percent, plain pivoting is about as quick.
@@ -25,18 +24,15 @@ internal fn crowded_side(percentile: Fraction) -> Side? {
   none
 }
 
-// Moves the basis to where `simplex.solve` would. The rows' multipliers all have to be 1.
-internal fn solve(edit basis: Basis, dataset: Dataset, percentile: Fraction, crowded: Side) {
-  proved require basis.is_for(dataset)
-
-  claim basis.is_for(dataset)
-
-  var sample = basis.support()
-  for _ in 0..dataset.rows.size {  // Each round but the last adds a row.
-    rest = others_than(sample, dataset)
-    plane = fit_sample(edit basis, dataset, percentile, sample, sum_of(rest, dataset, crowded))
+// Moves the basis to where `Simplex.solve` would. The rows' multipliers all have to be 1.
+internal fn solve(edit search: Simplex, percentile: Fraction, crowded: Side) {
+  var sample = search.basis.support()
+  for _ in 0..search.dataset.rows.size {  // Each round but the last adds a row.
+    rest = others_than(sample, search.dataset)
+    plane = fit_sample(edit search, percentile, sample, sum_of(rest, search.dataset, crowded))
     strays = rest.filter(at => {
-      simplex.side_of(at, plane.residual(dataset.rows[at]), basis, dataset) != crowded
+      residual = plane.residual(search.dataset.rows[at])
+      simplex.side_of(at, residual, search.basis, search.dataset) != crowded
     })
 
     if strays.is_empty() { return }
@@ -70,21 +66,14 @@ fn sum_of(positions: [Size], dataset: Dataset, crowded: Side) -> Row {
 
 // Returns the best plane for the sample and the sum of the rest, and moves the basis to the sampled
 // rows that pin it. The sample has to hold the basis's rows.
-fn fit_sample(
-  edit basis: Basis,
-  dataset: Dataset,
-  percentile: Fraction,
-  sample: [Size],
-  take rest: Row,
-) -> Plane {
-  proved require basis.is_for(dataset)
+fn fit_sample(edit search: Simplex, percentile: Fraction, sample: [Size], take rest: Row) -> Plane {
+  rows = sample.map(at => search.dataset.rows[at]) + [rest]
+  start = search.basis.pins.map(pin => Size(sample.partition_point(at => at < pin.row)))
+  var small = Simplex(search.dataset.with_rows(rows), start) catch _ {
+    panic("the basis's rows fix a plane")
+  }
 
-  claim basis.is_for(dataset)
-
-  small = dataset.with_rows(sample.map(at => dataset.rows[at]) + [rest])
-  start = basis.pins.map(pin => Size(sample.partition_point(at => at < pin.row)))
-  var small_basis = Basis(small, start) catch _ { panic("the basis's rows fix a plane") }
-  solution = simplex.solve(edit small_basis, small, percentile)
-  basis.move_to(dataset, solution.support.filter(at => at < sample.size).map(at => sample[at]))
+  solution = small.solve(percentile)
+  search.move_to(solution.support.filter(at => at < sample.size).map(at => sample[at]))
   solution.plane
 }

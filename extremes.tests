@@ -12,11 +12,11 @@ test "sampling ends at the basis that plain pivoting does" (seed: u64, has_inter
   var rng = random.new(seed)
   rows = model.random_rows(edit rng, 3 + rng.below(100), 1 + rng.below(3), [1, 50][rng.below(2)])
   dataset = Dataset(observations_of(rows), has_intercept)
-  var plain = Basis(dataset) catch _ { return }
-  var sampled = Basis(dataset)
+  var plain = Simplex(dataset) catch _ { return }
+  var sampled = Simplex(dataset)
   for text in ["0.000001", "0.999999", "0.04", "0.96"] {
     percentile = number(text)
-    solve(edit sampled, dataset, percentile, crowded_side(percentile) else panic("it's extreme"))
-    expect sampled.support() == simplex.solve(edit plain, dataset, percentile).support
+    solve(edit sampled, percentile, crowded_side(percentile) else panic("it's extreme"))
+    expect sampled.basis.support() == plain.solve(percentile).support
   }
 }

@@ -1,11 +1,11 @@
 // One percentile's fit: found by pivoting, checked, and put back into the caller's numbers.
 import big { Integer }
-import ./basis { Basis }
 import ./certificate
-import ./dataset { Dataset }
+import ./dataset { Dataset, Observation }
 import ./fraction { Fraction }
 import ./plane { Plane }
 import ./ratio { Ratio }
+import ./simplex { Simplex }
 import ./sketch { Sketch }
 import ./whole { Positive }
 
@@ -37,17 +37,15 @@ pub proof fn equality_is_by_public_fields(a: Fit, b: Fit) {
 
 // Any basis will do as a start, and it's left at this fit's. The sketch only saves time.
 internal fn find(
-  edit basis: Basis,
+  observations: [Observation],
+  edit exact: Simplex,
   edit sketch: Sketch,
-  dataset: Dataset,
   percentile: Fraction,
 ) -> Fit {
-  proved require basis.is_for(dataset)
+  claim result.percentile == percentile and result.is_sound(exact.dataset)
 
-  claim basis.is_for(dataset)
-  claim result.percentile == percentile and result.is_sound(dataset)
-
-  solution = sketch.solve(edit basis, dataset, percentile)
+  solution = sketch.solve(observations, edit exact, percentile)
+  dataset = exact.dataset
   plane = solution.plane
   if not certificate.is_certified(plane, solution.pulls, dataset, percentile) {
     panic("pivoting ends at the least loss")

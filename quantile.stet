@@ -2,7 +2,6 @@
 
 pub module
 
-import ./basis { Basis }
 import ./crossings
 import ./dataset { Dataset }
 import ./fitting
@@ -15,6 +14,7 @@ import ./quoter
 import ./ratio
 import ./scoring
 import ./shift
+import ./simplex { Simplex }
 import ./sketch { Sketch }
 import ./whole
 
@@ -106,20 +106,21 @@ pub fn fit(
   check_input(observations, percentiles, has_intercept)
   dataset = Dataset(observations, has_intercept)
   var sketch = Sketch(observations, dataset)
-  var basis = Basis(dataset, sketch.starting_rows(dataset, percentiles)) catch dependent {
+  start = sketch.starting_rows(dataset, percentiles)
+  var exact = Simplex(dataset, start) catch dependent {
     fail :dependent_predictor(dependent.column - Int(has_intercept))
   }
 
   // Each fit starts from the one before, which saves pivots and doesn't change the answer.
   var fits = List<Fit>()
   for done, percentile in percentiles {
-    invariant fits.size == done and basis.is_for(dataset)
+    invariant fits.size == done
 
-    fits.push(fitting.find(edit basis, edit sketch, dataset, percentile))
+    fits.push(fitting.find(observations, edit exact, edit sketch, percentile))
   }
 
   prove every each in fits { guarantees.are_kept(each, observations, has_intercept) } by {
-    guarantees.sound_fit_keeps_them(each, observations, dataset)
+    guarantees.sound_fit_keeps_them(each, observations, exact.dataset)
   }
 
   Report { crossings: crossings.find(fits, observations), fits }

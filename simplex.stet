@@ -7,7 +7,7 @@
 // the pinned rows lie on the plane, and it never meets two rows at once. So each pivot really moves
 // the plane, to a lower loss or to lower coefficients at the same loss, and no basis comes back.
 import big { Integer }
-import ./basis { Basis, pins_fix_a_plane }
+import ./basis { Basis, DependentColumn, pins_fix_a_plane }
 import ./certificate { Pull }
 import ./dataset { Dataset }
 import ./fraction { Fraction }
@@ -16,6 +16,10 @@ import ./shift
 import ./whole { Positive }
 
 part proofs/counting
+
+// A dataset, and the basis that pivoting has reached on it.
+internal type Simplex { pub readonly dataset: Dataset, pub readonly basis: Basis }
+  claim @basis.is_for(@dataset)
 
 // The pulls are the evidence that `certificate.is_certified` asks for.
 pub data Solution { plane: Plane, support: List<Size>, pulls: List<Pull> }
@@ -37,52 +41,59 @@ data Tilt { slot: Size, direction: List<Integer>, slope: Integer }
 // A row that a tilting plane will meet, when it has moved by `gap / speed`.
 data Meeting { row: Size, side: Side, gap: Integer, speed: Integer }
 
+// Starts at the first rows that are enough to fix a plane, trying any preferred ones first.
+internal fn Simplex.new(take dataset: Dataset, preferred: [Size] = []) -> Simplex
+    fails DependentColumn {
+  claim if succeeds {
+    identical(result.dataset, dataset) and shift.are_independent(dataset.width, dataset)
+  }
+
+  claim if fails DependentColumn { column } { shift.is_first_dependent(column, dataset) }
+
+  basis = Basis(dataset, preferred)
+  Simplex { dataset, basis }
+}
+
+// Pins as many of these rows as are independent, and makes up the number from the old pins.
+internal fn Simplex.move_to(edit self, rows: [Size]) { @basis.move_to(@dataset, rows) }
+
 // Pivots from any basis to the best one. If several planes have the least loss, that's the one with
 // the lowest first coefficient, then the lowest second, and so on.
-internal fn solve(edit basis: Basis, dataset: Dataset, percentile: Fraction) -> Solution {
-  proved require basis.is_for(dataset)
-
+internal fn Simplex.solve(edit self, percentile: Fraction) -> Solution {
   claim terminates
-  claim basis.is_for(dataset) and shift.fixes_a_plane(result.support, dataset)
+  claim shift.fixes_a_plane(result.support, @dataset)
 
   var visited = Set<List<Size>>()
   loop {
     // There are only so many supports, and each pass uses one up or else panics.
-    invariant every each in visited { is_choice(each, dataset) }
-    invariant visited.size <= dataset.rows.size.power(dataset.width) by {
-      choices_are_limited(visited.keys(), dataset)
+    invariant every each in visited { is_choice(each, @dataset) }
+    invariant visited.size <= @dataset.rows.size.power(@dataset.width) by {
+      choices_are_limited(visited.keys(), @dataset)
     }
 
-    decreases dataset.rows.size.power(dataset.width) - visited.size
+    decreases @dataset.rows.size.power(@dataset.width) - visited.size
 
-    support = basis.support()
-    proof pins_fix_a_plane(basis, support, dataset)
+    support = @basis.support()
+    proof pins_fix_a_plane(@basis, support, @dataset)
     if not visited.add(support) { panic("the nudges keep a basis from coming back") }
-    if pivot_or_finish(edit basis, dataset, percentile) is some(solution) { return solution }
+    if @pivot_or_finish(percentile) is some(solution) { return solution }
   }
 }
 
 // Pivots once, or returns the solution if the basis is already the best.
-internal fn pivot_or_finish(
-  edit basis: Basis,
-  dataset: Dataset,
-  percentile: Fraction,
-) -> Solution? {
-  proved require basis.is_for(dataset)
+internal fn Simplex.pivot_or_finish(edit self, percentile: Fraction) -> Solution? {
+  claim if result is some(solution) { shift.fixes_a_plane(solution.support, @dataset) }
 
-  claim basis.is_for(dataset)
-  claim if result is some(solution) { shift.fixes_a_plane(solution.support, dataset) }
-
-  (rates, plane) = (Rates(percentile), basis.plane(dataset))
-  position = Position(basis, plane, dataset, rates)
-  tilt = best_tilt(basis, position, dataset, rates) else {
-    support = basis.support()
-    proof pins_fix_a_plane(basis, support, dataset)
-    return Solution { plane, support, pulls: pulls(basis, position, rates) }
+  (rates, plane) = (Rates(percentile), @basis.plane(@dataset))
+  position = Position(@basis, plane, @dataset, rates)
+  tilt = best_tilt(@basis, position, @dataset, rates) else {
+    support = @basis.support()
+    proof pins_fix_a_plane(@basis, support, @dataset)
+    return Solution { plane, support, pulls: pulls(@basis, position, rates) }
   }
 
-  entering = stopping_row(tilt, basis, position, dataset, rates)
-  basis.swap(dataset, tilt.slot, entering)
+  entering = stopping_row(tilt, @basis, position, @dataset, rates)
+  @basis.swap(@dataset, tilt.slot, entering)
   none
 }
 

@@ -7,13 +7,13 @@ import ./model
 fn expect_best_plane(rows: [List<Int>], percent: Int) {
   dataset = Dataset(observations_of(rows), false)
   expected = model.best_plane(rows, dataset.width, percent)
-  var basis = Basis(dataset) catch _ {
+  var search = Simplex(dataset) catch _ {
     expect expected is none
     return
   }
 
   best = expected else panic("the model finds a plane wherever there's a basis")
-  solution = solve(edit basis, dataset, Fraction.percent(percent))
+  solution = search.solve(Fraction.percent(percent))
   expect solution.plane.numerators.map(n => n.mul_int(best.denominator))
     == best.numerators.map(n => solution.plane.denominator.mul_int(n))
 
@@ -54,23 +54,25 @@ fn nudged(dataset: Dataset) -> Dataset {
   Dataset { ..dataset, rows }
 }
 
+fn position_of(search: Simplex, percentile: Fraction) -> Position {
+  Position(search.basis, search.basis.plane(search.dataset), search.dataset, Rates(percentile))
+}
+
 // The loop's ending rests on this, and a wrong tie-break would seldom change a fit.
 test "each pivot on tied data is the one that real nudges would give" (seed: u64) {
   var rng = random.new(seed)
   rows = model.random_rows(edit rng, 25, 2 + rng.below(3), 1)
-  tied = Dataset(observations_of(rows), rng.below(2) == 0)
-  untied = nudged(tied)
-  rates = Rates(Fraction.percent(10 + 10 * rng.below(9)))
-  var basis = Basis(tied) catch _ { return }
+  dataset = Dataset(observations_of(rows), rng.below(2) == 0)
+  percentile = Fraction.percent(10 + 10 * rng.below(9))
+  var tied = Simplex(dataset) catch _ { return }
+  var untied = Simplex(nudged(dataset))
   loop {
-    position = Position(basis, basis.plane(tied), tied, rates)
-    real = Position(basis, basis.plane(untied), untied, rates)
-    expect real.residuals.map(residual => residual.sign()) == position.sides.map(side => side.sign)
+    expect position_of(untied, percentile).residuals.map(residual => residual.sign())
+      == position_of(tied, percentile).sides.map(side => side.sign)
 
-    tilt = best_tilt(basis, position, tied, rates) else return
-    entering = stopping_row(tilt, basis, position, tied, rates)
-    expect entering == stopping_row(tilt, basis, real, untied, rates)
-    basis.swap(tied, tilt.slot, entering)
+    if tied.pivot_or_finish(percentile) is not none { return }
+    expect untied.pivot_or_finish(percentile) is none
+    expect tied.basis.support() == untied.basis.support()
   }
 }
 
@@ -91,23 +93,20 @@ test "from any start, each pivot on tied data makes progress, so no basis comes 
     rng.below(2) == 0,
   )
   untied = nudged(tied)
-  var basis = Basis(tied) catch _ { return }
+  var search = Simplex(tied) catch _ { return }
   for percent in [50, 25, 90, 75, 1] {
     for slot in 0..tied.width {
       entering = rng.below(tied.rows.size)
-      if not basis.pins[slot].lift(tied.rows[entering]).is_zero() {
-        basis.swap(tied, slot, entering)
+      if not search.basis.pins[slot].lift(tied.rows[entering]).is_zero() {
+        search.basis.swap(tied, slot, entering)
       }
     }
 
     percentile = Fraction.percent(percent)
-    rates = Rates(percentile)
     loop {
-      before = standing(basis, untied, percentile)
-      position = Position(basis, basis.plane(tied), tied, rates)
-      tilt = best_tilt(basis, position, tied, rates) else break
-      basis.swap(tied, tilt.slot, stopping_row(tilt, basis, position, tied, rates))
-      after = standing(basis, untied, percentile)
+      before = standing(search.basis, untied, percentile)
+      if search.pivot_or_finish(percentile) is not none { break }
+      after = standing(search.basis, untied, percentile)
       changes = List.filled_by(after.size, at => after[at].compare(before[at]))
       expect changes.first_where(change => change != 0) == -1
     }
@@ -125,27 +124,19 @@ test "a pivot stops at the right row, however near the slope comes to 0" (seed: 
         observation_of([number("1/{prefix}{5 + rng.below(3)}"), Fraction.from_int(rng.below(5))])
       })
 
-      dataset = Dataset(observations, false)
-      rates = Rates(Fraction.percent(50))
-      var basis = Basis(dataset)
-      start = Position(basis, basis.plane(dataset), dataset, rates)
-      tilt = best_tilt(basis, start, dataset, rates) else continue
-      basis.swap(dataset, tilt.slot, stopping_row(tilt, basis, start, dataset, rates))
-      end = Position(basis, basis.plane(dataset), dataset, rates)
-      expect best_tilt(basis, end, dataset, rates) is none
+      var search = Simplex(Dataset(observations, false))
+      _ = search.pivot_or_finish(Fraction.percent(50))
+      expect search.pivot_or_finish(Fraction.percent(50)) is not none
     }
   }
 }
 
 fn supports_on_the_way(dataset: Dataset, percentile: Fraction) -> List<List<Size>> {
-  rates = Rates(percentile)
-  var basis = Basis(dataset) catch _ { return [] }
+  var search = Simplex(dataset) catch _ { return [] }
   var supports = List<List<Size>>()
   loop {
-    supports.push(basis.pins.map(pin => pin.row))
-    position = Position(basis, basis.plane(dataset), dataset, rates)
-    tilt = best_tilt(basis, position, dataset, rates) else return supports
-    basis.swap(dataset, tilt.slot, stopping_row(tilt, basis, position, dataset, rates))
+    supports.push(search.basis.support())
+    if search.pivot_or_finish(percentile) is not none { return supports }
   }
 }
 

@@ -3,41 +3,39 @@
 // A pivot's numbers are as long as all of its pinned rows together, so a few long rows would slow
 // every pivot. The sketch only proposes which rows to pin. The exact data then confirms them or
 // pivots on, and it has just one best basis, so no sketch can change an answer.
-import ./basis { Basis }
 import ./coarse { Quotient }
 import ./dataset { Dataset, Observation, Row }
 import ./extremes
 import ./fraction { Fraction }
 import ./shift
-import ./simplex { Solution }
+import ./simplex { Simplex, Solution }
 import ./whole
 
 // How many bits a typical predictor keeps. Each time that a proposal is wrong, the next is tried.
 const precisions: List<Size> = [32, 64, 128, 256]
 
-// There's no basis if rounding has left a predictor dependent on the others.
-internal type Sketch { observations: [Observation], bits: Size, rounded: Dataset, basis: Basis? }
-  claim if @basis is some(own) { own.is_for(@rounded) }
+// There's nothing to pivot on if rounding has left a predictor dependent on the others.
+internal type Sketch { bits: Size, rounded: Simplex? }
 
 internal fn Sketch.new(observations: [Observation], dataset: Dataset) -> Sketch {
   outcomes = observations.map(each => Quotient.of(each.outcome))
-  rounded = rounded_data(observations, dataset, outcomes, precisions[0])
-  basis: Basis? = Basis(rounded) catch _ { none }
-  Sketch { observations, bits: precisions[0], rounded, basis }
+  drawn = rounded_data(observations, dataset, outcomes, precisions[0])
+  rounded: Simplex? = Simplex(drawn) catch _ { none }
+  Sketch { bits: precisions[0], rounded }
 }
 
 // Draws the sketch again, with the exact residuals from this basis's plane as its outcomes. That
 // leaves the best rows the same, but magnifies what's near the plane and keeps what's on it tied.
-fn Sketch.refine(edit self, exact: Basis, dataset: Dataset, least_bits: Size) {
-  plane = exact.plane(dataset)
-  residuals = dataset.rows.map(row => plane.residual(row))
+fn Sketch.refine(edit self, observations: [Observation], exact: Simplex, least_bits: Size) {
+  plane = exact.basis.plane(exact.dataset)
+  residuals = exact.dataset.rows.map(row => plane.residual(row))
   outcomes = List.filled_by(residuals.size, at => {
-    Quotient { top: residuals[at], bottom: dataset.rows[at].multiplier }
+    Quotient { top: residuals[at], bottom: exact.dataset.rows[at].multiplier }
   })
 
   @bits = max(@bits, least_bits)
-  @rounded = rounded_data(@observations, dataset, outcomes, @bits)
-  @basis = Basis(@rounded, exact.support()) catch _ { none }
+  drawn = rounded_data(observations, exact.dataset, outcomes, @bits)
+  @rounded = Simplex(drawn, exact.basis.support()) catch _ { none }
 }
 
 // Outcomes get twice the bits, since they don't lengthen a basis.
@@ -79,36 +77,31 @@ internal fn Sketch.starting_rows(
   dataset.shortest_first()
 }
 
-// Gives just what `simplex.solve` would, but sooner.
+// Gives just what `Simplex.solve` would, but sooner.
 internal fn Sketch.solve(
   edit self,
-  edit basis: Basis,
-  dataset: Dataset,
+  observations: [Observation],
+  edit exact: Simplex,
   percentile: Fraction,
 ) -> Solution {
-  proved require basis.is_for(dataset)
+  claim shift.fixes_a_plane(result.support, exact.dataset)
 
-  claim basis.is_for(dataset) and shift.fixes_a_plane(result.support, dataset)
-
-  basis.move_to(dataset, @best_rows(percentile))
+  exact.move_to(@best_rows(percentile))
   for bits in precisions {
-    if simplex.pivot_or_finish(edit basis, dataset, percentile) is some(solution) {
-      return solution
-    }
-
-    @refine(basis, dataset, bits)
-    basis.move_to(dataset, @best_rows(percentile))
+    if exact.pivot_or_finish(percentile) is some(solution) { return solution }
+    @refine(observations, exact, bits)
+    exact.move_to(@best_rows(percentile))
   }
 
-  simplex.solve(edit basis, dataset, percentile)
+  exact.solve(percentile)
 }
 
 fn Sketch.best_rows(edit self, percentile: Fraction) -> List<Size> {
-  edit basis = @basis else return []
+  edit rounded = @rounded else return []
   if extremes.crowded_side(percentile) is some(side) {
-    extremes.solve(edit basis, @rounded, percentile, side)
-    basis.support()
+    extremes.solve(edit rounded, percentile, side)
+    rounded.basis.support()
   } else {
-    simplex.solve(edit basis, @rounded, percentile).support
+    rounded.solve(percentile).support
   }
 }

@@ -28,11 +28,11 @@ test "a sketch never changes the plane or its support" (
   rows = model.random_rows(edit rng, 12, 2 + rng.below(2), 2)
   observations = rows.map(row => observation_of(trapped(edit rng, row, trap, zeros)))
   dataset = Dataset(observations, has_intercept)
-  var plain = Basis(dataset) catch _ { return }
-  var guided = Basis(dataset), sketch = Sketch(observations, dataset)
+  var plain = Simplex(dataset) catch _ { return }
+  var guided = Simplex(dataset), sketch = Sketch(observations, dataset)
   for percent in [50, 1, 90] {
-    expect sketch.solve(edit guided, dataset, Fraction.percent(percent))
-      == simplex.solve(edit plain, dataset, Fraction.percent(percent))
+    expect sketch.solve(observations, edit guided, Fraction.percent(percent))
+      == plain.solve(Fraction.percent(percent))
   }
 }
 
@@ -42,6 +42,6 @@ test "a refined sketch sees differences that rounding had hidden" {
   (dataset, median) = (Dataset(observations, true), Fraction.percent(50))
   var sketch = Sketch(observations, dataset)
   expect sketch.best_rows(median) != [3]
-  sketch.refine(Basis(dataset), dataset, precisions[0])
+  sketch.refine(observations, Simplex(dataset), precisions[0])
   expect sketch.best_rows(median) == [3]
 }
