@@ -1,6 +1,6 @@
 // Finds the rows where two fits are in the wrong order.
 import ./dataset { Observation }
-import ./fitting { Fit }
+import ./fits { Fit }
 import ./fraction { Fraction, is_less }
 import ./ranking { is_rising_order, rises, rising_order }
 import ./ratio

@@ -78,6 +78,11 @@ pub spec fn Dataset.stands_for(self, observations: [Observation]) -> Bool {
   }
 }
 
+// No row was multiplied, so they all have the same weight.
+pub spec fn Dataset.is_unscaled(self) -> Bool {
+  every row in @rows { row.multiplier.value() == 1 }
+}
+
 // The row holds the observation's numbers, all times its multiplier.
 pub spec fn Row.stands_for(self, observation: Observation, has_intercept: Bool) -> Bool {
   multiplier = @multiplier.value()

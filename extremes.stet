@@ -11,21 +11,14 @@ import ./plane { Plane }
 import ./simplex { Side, Simplex }
 import ./whole
 
-// Nearer the middle than this many percent, plain pivoting is about as quick.
-const tail_percent = 5
-
 // Each round takes a pass over all of the rows, so it isn't worth adding fewer strays than this.
 const least_batch = 32
 
-// Returns none unless the percentile is extreme.
-internal fn crowded_side(percentile: Fraction) -> Side? {
-  if percentile.compare(Fraction.percent(tail_percent)) < 0 { return :above }
-  if percentile.compare(Fraction.percent(100 - tail_percent)) > 0 { return :below }
-  none
-}
+// Moves the basis to where `Simplex.solve` would, and returns its rows.
+internal fn solve(edit search: Simplex, percentile: Fraction, crowded: Side) -> List<Size> {
+  // Rows can only be added up as they are if they all have the same weight.
+  proved require search.dataset.is_unscaled()
 
-// Moves the basis to where `Simplex.solve` would. The rows' multipliers all have to be 1.
-internal fn solve(edit search: Simplex, percentile: Fraction, crowded: Side) {
   var sample = search.basis.support()
   for _ in 0..search.dataset.rows.size {  // Each round but the last adds a row.
     rest = others_than(sample, search.dataset)
@@ -35,11 +28,13 @@ internal fn solve(edit search: Simplex, percentile: Fraction, crowded: Side) {
       simplex.side_of(at, residual, search.basis, search.dataset) != crowded
     })
 
-    if strays.is_empty() { return }
+    if strays.is_empty() { break }
     count = min(strays.size, max(sample.size, least_batch))
     for at in 0..count { sample.push(strays[at * strays.size / count]) }
     sample.sort()  // The nudges go by the order of the rows.
   }
+
+  search.basis.support()
 }
 
 fn others_than(sample: [Size], dataset: Dataset) -> List<Size> {

@@ -1,7 +1,7 @@
 // What a report means in the caller's own numbers. The other modules' claims are about the scaled
 // dataset, and proofs/scaling.stet carries them back to the observations and to `predict`.
 import ./dataset { Dataset, Observation, Row }
-import ./fitting { Fit }
+import ./fits { Fit }
 import ./plane { Plane, lopsided_error }
 import ./ratio { Ratio }
 import ./whole

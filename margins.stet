@@ -2,7 +2,7 @@
 import big { Integer }
 import sorted
 import ./dataset { Observation }
-import ./fitting { Fit }
+import ./fits { Fit }
 import ./fraction { Fraction, is_less }
 import ./guarantees { residual }
 import ./ratio { Ratio }

@@ -4,7 +4,8 @@ pub module
 
 import ./crossings
 import ./dataset { Dataset }
-import ./fitting
+import ./fits
+import ./fitter { Fitter }
 import ./fraction
 import ./guarantees
 import ./margins
@@ -14,12 +15,10 @@ import ./quoter
 import ./ratio
 import ./scoring
 import ./shift
-import ./simplex { Simplex }
-import ./sketch { Sketch }
 import ./whole
 
 pub type Crossing = crossings.Crossing
-pub type Fit = fitting.Fit
+pub type Fit = fits.Fit
 pub type Fraction = fraction.Fraction
 pub type Margin = margins.Margin
 pub type Observation = dataset.Observation
@@ -71,7 +70,8 @@ pub fn fit(
   claim terminates
   claim if succeeds {
     result.fits.size == percentiles.size and every at, each in result.fits {
-      each.percentile == percentiles[at] and each.is_sound(Dataset(observations, has_intercept))
+      each.percentile == percentiles[at]
+        and fits.is_sound(each, Dataset(observations, has_intercept))
     }
   }
 
@@ -104,26 +104,18 @@ pub fn fit(
   }
 
   check_input(observations, percentiles, has_intercept)
-  dataset = Dataset(observations, has_intercept)
-  var sketch = Sketch(observations, dataset)
-  start = sketch.starting_rows(dataset, percentiles)
-  var exact = Simplex(dataset, start) catch dependent {
+  var fitter = Fitter(observations, has_intercept, percentiles.first()) catch dependent {
     fail :dependent_predictor(dependent.column - Int(has_intercept))
   }
 
-  // Each fit starts from the one before, which saves pivots and doesn't change the answer.
-  var fits = List<Fit>()
+  var found = List<Fit>()
   for done, percentile in percentiles {
-    invariant fits.size == done
+    invariant found.size == done
 
-    fits.push(fitting.find(observations, edit exact, edit sketch, percentile))
+    found.push(fitter.fit(percentile))
   }
 
-  prove every each in fits { guarantees.are_kept(each, observations, has_intercept) } by {
-    guarantees.sound_fit_keeps_them(each, observations, exact.dataset)
-  }
-
-  Report { crossings: crossings.find(fits, observations), fits }
+  Report { crossings: crossings.find(found, observations), fits: found }
 }
 
 fn check_input(observations: [Observation], percentiles: [Fraction], has_intercept: Bool)

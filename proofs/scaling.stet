@@ -165,7 +165,7 @@ proof fn sides_are_counted_alike(
 }
 
 internal proof fn sound_fit_keeps_them(fit: Fit, observations: [Observation], dataset: Dataset) {
-  require dataset.stands_for(observations), fit.is_sound(dataset)
+  require dataset.stands_for(observations), fits.is_sound(fit, dataset)
 
   claim are_kept(fit, observations, dataset.has_intercept)
 

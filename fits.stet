@@ -1,12 +1,12 @@
-// One percentile's fit: found by pivoting, checked, and put back into the caller's numbers.
+// One percentile's fit, which is a plane that has been checked and put into the caller's numbers.
 import big { Integer }
 import ./certificate
-import ./dataset { Dataset, Observation }
+import ./dataset { Dataset }
 import ./fraction { Fraction }
 import ./plane { Plane }
 import ./ratio { Ratio }
-import ./simplex { Simplex }
-import ./sketch { Sketch }
+import ./shift
+import ./simplex { Solution }
 import ./whole { Positive }
 
 // The best plane for one percentile.
@@ -35,17 +35,12 @@ pub proof fn equality_is_by_public_fields(a: Fit, b: Fit) {
       and a.loss == b.loss)
 }
 
-// Any basis will do as a start, and it's left at this fit's. The sketch only saves time.
-internal fn find(
-  observations: [Observation],
-  edit exact: Simplex,
-  edit sketch: Sketch,
-  percentile: Fraction,
-) -> Fit {
-  claim result.percentile == percentile and result.is_sound(exact.dataset)
+// Panics unless the solution passes every check, so nothing here relies on how it was found.
+internal fn certified(take solution: Solution, dataset: Dataset, percentile: Fraction) -> Fit {
+  proved require shift.fixes_a_plane(solution.support, dataset)
 
-  solution = sketch.solve(observations, edit exact, percentile)
-  dataset = exact.dataset
+  claim result.percentile == percentile and is_sound(result, dataset)
+
   plane = solution.plane
   if not certificate.is_certified(plane, solution.pulls, dataset, percentile) {
     panic("pivoting ends at the least loss")
@@ -136,8 +131,8 @@ pub spec fn Fit.height(self, predictors: [Fraction]) -> Ratio {
 }
 
 // The coefficients that the caller sees are those of a plane that keeps all of the guarantees.
-internal spec fn Fit.is_sound(self, dataset: Dataset) -> Bool {
-  any plane: Plane { @is_sound_by(plane, dataset) }
+internal spec fn is_sound(fit: Fit, dataset: Dataset) -> Bool {
+  any plane: Plane { fit.is_sound_by(plane, dataset) }
 }
 
 internal spec fn Fit.is_sound_by(self, plane: Plane, dataset: Dataset) -> Bool {
