@@ -14,11 +14,16 @@ pub fn Quotient.of(number: Fraction) -> Quotient {
 // An outlier is cut down to about this many bits, which leaves it an outlier.
 const most_bits = 1024
 
+// A common denominator lengthens a number by up to `bits`, which is 512 for the finest sketch's
+// outcomes. A typical number has to leave room for that, or it could be cut down as an outlier, and
+// then most of the column would tie.
+const most_typical_bits = most_bits - 512
+
 // If the numbers have a common denominator of up to `bits` bits, that's the new unit, which keeps
 // their ties. Otherwise they're rounded so that a typical one has about that many bits.
 pub fn in_whole_units(numbers: [Quotient], bits: Size) -> List<Integer> {
   typical = typical_exponent(numbers)
-  if typical <= most_bits / 2 and common_denominator(numbers, bits) is some(common) {
+  if typical <= most_typical_bits and common_denominator(numbers, bits) is some(common) {
     return numbers.map(n => shortened(n.top.mul(common), n.bottom))
   }
 

@@ -210,6 +210,8 @@ fn rounded_up(dividend: Integer, divisor: Positive, bits: Size) -> Integer {
 }
 
 fn is_sooner(a: Meeting, b: Meeting, basis: Basis, dataset: Dataset) -> Bool {
+  // This only saves two multiplications. On a sketch with no predictors every speed is the same,
+  // and these comparisons are much of a fit's work.
   order = if a.speed == b.speed {
     a.gap.compare(b.gap)
   } else {

@@ -32,6 +32,7 @@ pub spec fn euclid(a: Int, b: Int) -> Int {
 }
 
 pub fn lcm(a: Positive, b: Positive) -> Positive {
+  // This only saves a gcd. Most calls are on equal denominators, and a sketch's are all 1.
   if a == b { a } else { a.mul(divide_exactly(b, gcd(a, b))) }
 }
 
