@@ -1,15 +1,8 @@
 // Turns a column of the data into short whole numbers, by changing its unit and, if need be,
 // rounding. These only ever guide the search, and never reach an answer.
 import big { Integer }
-import ./fraction { Fraction }
+import ./unreduced { UnreducedView }
 import ./whole { Positive }
-
-// A fraction that may not be in lowest terms.
-pub data Quotient { top: read Integer, bottom: read Positive }
-
-pub fn Quotient.of(number: Fraction) -> Quotient {
-  Quotient { top: number.numerator, bottom: number.denominator }
-}
 
 // An outlier is cut down to about this many bits, which leaves it an outlier.
 const most_bits = 1024
@@ -21,7 +14,7 @@ const most_typical_bits = most_bits - 512
 
 // If the numbers have a common denominator of up to `bits` bits, that's the new unit, which keeps
 // their ties. Otherwise they're rounded so that a typical one has about that many bits.
-pub fn in_whole_units(numbers: [Quotient], bits: Size) -> List<Integer> {
+pub fn in_whole_units(numbers: [UnreducedView], bits: Size) -> List<Integer> {
   typical = typical_exponent(numbers)
   if typical <= most_typical_bits and common_denominator(numbers, bits) is some(common) {
     return numbers.map(n => shortened(n.top.mul(common), n.bottom))
@@ -33,7 +26,7 @@ pub fn in_whole_units(numbers: [Quotient], bits: Size) -> List<Integer> {
 
 // The median power of 2 among the numbers that aren't 0. The largest would let one outlier round
 // all of the others away.
-fn typical_exponent(numbers: [Quotient]) -> Int {
+fn typical_exponent(numbers: [UnreducedView]) -> Int {
   var exponents = List<Int>()
   for n in numbers {
     if n.top.is_zero() { continue }
@@ -44,7 +37,7 @@ fn typical_exponent(numbers: [Quotient]) -> Int {
   if exponents.is_empty() { 0 } else { exponents[exponents.size / 2] }
 }
 
-fn common_denominator(numbers: [Quotient], bits: Size) -> Positive? {
+fn common_denominator(numbers: [UnreducedView], bits: Size) -> Positive? {
   var common: Positive = whole.one()
   for n in numbers {
     common = whole.lcm(common, n.bottom)

@@ -2,7 +2,7 @@ import ./helpers { integers, numbers }
 
 fn converted(text: Str, bits: Size) -> List<Integer> {
   given = numbers(text)
-  in_whole_units(given.map(n => Quotient.of(n)), bits)
+  in_whole_units(given.map(n => UnreducedView.of(n)), bits)
 }
 
 test "a short common denominator only changes the unit" {

@@ -1,5 +1,4 @@
 // One percentile's fit, which is a plane that has been checked and put into the caller's numbers.
-import big { Integer }
 import ./certificate
 import ./dataset { Dataset }
 import ./fraction { Fraction }
@@ -7,7 +6,7 @@ import ./plane { Plane }
 import ./ratio { Ratio }
 import ./shift
 import ./simplex { Solution }
-import ./whole { Positive }
+import ./unreduced { Unreduced }
 
 // The best plane for one percentile.
 pub type Fit {
@@ -85,14 +84,10 @@ pub fn Fit.predict(self, predictors: [Fraction]) -> Fraction {
 
   // A fit's denominators have most of their factors in common, so reducing just once is far
   // quicker.
-  var total = Unreduced { top: @intercept.numerator, bottom: @intercept.denominator }
+  var total = Unreduced.of(@intercept)
   for at, slope in @slopes {
     spec before = total.value()
-    term = Unreduced {
-      top: slope.numerator.mul(predictors[at].numerator),
-      bottom: slope.denominator.mul(predictors[at].denominator),
-    }
-
+    term = Unreduced.product(slope, predictors[at])
     total = total.add(term)
     proof ratio.sum_carries(
       total.value(),
@@ -103,24 +98,9 @@ pub fn Fit.predict(self, predictors: [Fraction]) -> Fraction {
     )
   }
 
-  prediction = fraction.in_lowest_terms(total.top, total.bottom)
+  prediction = total.reduced()
   proof ratio.sameness_carries(prediction.value(), total.value(), @height(predictors))
   prediction
-}
-
-// A fraction that may not be in lowest terms.
-type Unreduced { top: Integer, bottom: Positive }
-
-spec fn Unreduced.value(self) -> Ratio { Ratio { top: @top.value(), bottom: @bottom.value() } }
-
-// The sum is over the least common denominator.
-fn Unreduced.add(self, other: Unreduced) -> Unreduced {
-  claim result.value().same_as(@value().plus(other.value()))
-
-  shared = whole.gcd(@bottom, other.bottom)
-  (ours, theirs) =
-    (whole.divide_exactly(@bottom, shared), whole.divide_exactly(other.bottom, shared))
-  Unreduced { top: @top.mul(theirs).add(other.top.mul(ours)), bottom: @bottom.mul(theirs) }
 }
 
 // The intercept, plus each predictor times its slope.

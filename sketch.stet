@@ -2,11 +2,12 @@
 //
 // A pivot's numbers are as long as all of its pinned rows together, so a few long rows would slow
 // every pivot on the exact data. A sketch only proposes rows, which fitter.stet then confirms.
-import ./coarse { Quotient }
+import ./coarse
 import ./dataset { Dataset, Observation, Row }
 import ./extremes
 import ./fraction { Fraction }
 import ./simplex { Side, Simplex }
+import ./unreduced { UnreducedView }
 import ./whole
 
 // How to find a sketch's best rows. Sampling suits a plane with nearly every row on the given side.
@@ -22,7 +23,7 @@ internal type Sketch {
 
 // `exact` is the observations' own dataset.
 internal fn Sketch.new(observations: [Observation], exact: Dataset, bits: Size) -> Sketch {
-  outcomes = observations.map(each => Quotient.of(each.outcome))
+  outcomes = observations.map(each => UnreducedView.of(each.outcome))
   dataset = exact.with_rows(rounded_rows(observations, exact.has_intercept, outcomes, bits))
   rounded: Simplex? = Simplex(dataset) catch _ { none }
   Sketch { bits, rounded }
@@ -34,7 +35,7 @@ internal fn Sketch.redraw(edit self, observations: [Observation], exact: Simplex
   plane = exact.basis.plane(exact.dataset)
   residuals = exact.dataset.rows.map(row => plane.residual(row))
   outcomes = List.filled_by(residuals.size, at => {
-    Quotient { top: residuals[at], bottom: exact.dataset.rows[at].multiplier }
+    UnreducedView { top: residuals[at], bottom: exact.dataset.rows[at].multiplier }
   })
 
   rows = rounded_rows(observations, exact.dataset.has_intercept, outcomes, bits)
@@ -55,7 +56,7 @@ internal fn Sketch.best_rows(edit self, percentile: Fraction, method: Method) ->
 fn rounded_rows(
   observations: [Observation],
   has_intercept: Bool,
-  outcomes: [Quotient],
+  outcomes: [UnreducedView],
   bits: Size,
 ) -> List<Row> {
   claim every row in result { row.multiplier.value() == 1 }
@@ -67,7 +68,7 @@ fn rounded_rows(
   }
 
   for column in 0..observations[0].predictors.size {
-    given = observations.map(each => Quotient.of(each.predictors[column]))
+    given = observations.map(each => UnreducedView.of(each.predictors[column]))
     for at, term in take coarse.in_whole_units(given, bits) { rows[at].terms.push(term) }
   }
 

@@ -13,9 +13,6 @@ const batch_size = 32
 
 internal type Total { batches: List<Fraction>, latest: Fraction, latest_count: Size }
 
-// A fraction that may not be in lowest terms.
-type Unreduced { numerator: Integer, denominator: Product }
-
 internal fn Total.new() -> Total {
   claim result.value().same_as(Ratio.of(0))
 
@@ -37,34 +34,29 @@ internal fn Total.add(edit self, take term: Fraction) {
 internal fn Total.sum(self) -> Fraction {
   claim result.value().same_as(@value())
 
-  all = add_by_halves(@batches + [@latest])
-  fraction.reduced_by(all.numerator, all.denominator.value, all.denominator.gcd(all.numerator))
+  (top, bottom) = add_by_halves(@batches + [@latest])
+  fraction.reduced_by(top, bottom.value, bottom.gcd(top))
 }
 
-fn add_by_halves(terms: [Fraction]) -> Unreduced {
+// Returns the sum's numerator, and the product of the terms' denominators. That remembers its
+// factors, without which reducing the sum would take time by the square of its length.
+fn add_by_halves(terms: [Fraction]) -> (Integer, Product) {
   require not terms.is_empty()
   decreases terms.size
 
-  claim result.value() == sum_of(terms)
+  claim Ratio { top: result.0.value(), bottom: result.1.value.value() } == sum_of(terms)
 
-  if terms is [only] {
-    return Unreduced { numerator: only.numerator, denominator: Product.of(only.denominator) }
-  }
+  if terms is [only] { return (only.numerator, Product.of(only.denominator)) }
 
   middle = terms.size / 2
-  first = add_by_halves(terms[..middle])
-  second = add_by_halves(terms[middle..])
+  (first_top, first_bottom) = add_by_halves(terms[..middle])
+  (second_top, second_bottom) = add_by_halves(terms[middle..])
   proof sums_join(terms, middle)
-  early = first.numerator.mul(second.denominator.value)
-  late = second.numerator.mul(first.denominator.value)
-  Unreduced { numerator: early.add(late), denominator: first.denominator.times(second.denominator) }
+  top = first_top.mul(second_bottom.value).add(second_top.mul(first_bottom.value))
+  (top, first_bottom.times(second_bottom))
 }
 
 internal spec fn Total.value(self) -> Ratio { sum_of(@batches).plus(@latest.value()) }
-
-spec fn Unreduced.value(self) -> Ratio {
-  Ratio { top: @numerator.value(), bottom: @denominator.value.value() }
-}
 
 spec fn sum_of(terms: [Fraction]) -> Ratio {
   last = terms.last() else return Ratio.of(0)
