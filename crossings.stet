@@ -2,8 +2,8 @@
 import ./dataset { Observation }
 import ./fits { Fit }
 import ./fraction { Fraction, is_less }
-import ./ranking { is_rising_order, rises, rising_order }
 import ./ratio
+import ./sorting
 
 part proofs/ordering
 
@@ -19,7 +19,7 @@ internal fn find(fits: [Fit], observations: [Observation]) -> List<Crossing> {
   if fits.size < 2 { return [] }  // This saves predicting every row.
 
   percentiles = fits.map(fit => fit.percentile)
-  order = rising_order(percentiles)
+  order = sorting.rising_order(percentiles)
   var crossings = List<Crossing>()
   for row, observation in observations {
     invariant has_crossings_of(crossings, fits, observations, row)
@@ -55,7 +55,7 @@ fn reversed_pairs(
   order: [Size],
   heights: [Fraction],
 ) -> List<(Size, Size)> {
-  proved require heights.size == percentiles.size, is_rising_order(order, percentiles)
+  proved require heights.size == percentiles.size, sorting.is_rising_order(order, percentiles)
 
   claim every pair in result { is_reversed(pair.0, pair.1, percentiles, heights) }
   claim every lower in 0..heights.size {
@@ -68,7 +68,7 @@ fn reversed_pairs(
 
   var pairs = List<(Size, Size)>(), by_height = List<Size>()
   for done, higher in order {
-    invariant rises(by_height, heights)
+    invariant sorting.rises(by_height, heights)
     invariant every each in by_height { order[..done].has(each) }
     invariant every each in order[..done] { by_height.has(each) }
 
