@@ -1,7 +1,7 @@
 import big { Integer }
-import ./dataset { Observation }
-import ./fraction { Fraction }
-import ./plane { Plane }
+import ./fitting/dataset { Observation }
+import ./fitting/plane { Plane }
+import ./numbers/fraction { Fraction }
 
 pub fn number(text: Str) -> Fraction { Fraction.read(text) else panic("{text} is a number") }
 pub fn numbers(text: Str) -> List<Fraction> { text.words().map(number) }

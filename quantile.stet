@@ -1,21 +1,27 @@
 // Fits linear models to chosen percentiles of an outcome, in exact arithmetic.
+//
+// This file has `fit`, and names all else that a caller can use. The work is done in three folders,
+// and each builds on those before it:
+// - numbers/ has exact arithmetic. Start at fraction.stet.
+// - fitting/ finds and checks a plane for each percentile. Start at fitter.stet.
+// - quoting/ turns the fits into promises for new trips. Start at quoter.stet.
 
 pub module
 
-import ./crossings
-import ./dataset { Dataset }
-import ./fits
-import ./fitter { Fitter }
-import ./fraction
-import ./guarantees
-import ./margins
-import ./problems
-import ./promises
-import ./quoter
-import ./ratio
-import ./scoring
-import ./shift
-import ./whole
+import ./fitting/crossings
+import ./fitting/dataset { Dataset }
+import ./fitting/fits
+import ./fitting/fitter { Fitter }
+import ./fitting/guarantees
+import ./fitting/shift
+import ./numbers/fraction
+import ./numbers/ratio
+import ./numbers/whole
+import ./quoting/margins
+import ./quoting/problems
+import ./quoting/promises
+import ./quoting/quoter
+import ./quoting/scoring
 
 pub type Crossing = crossings.Crossing
 pub type Fit = fits.Fit
