@@ -1,5 +1,5 @@
-import ../helpers { observation_of, observed, plane_of }
 import ../numbers/fraction { Fraction }
+import ../test/helpers { observation_of, observed, plane_of }
 
 test "a swap turns the line about its other pin" {
   dataset = Dataset(observed("0 1, 0 5, 1 3, 2 2"), true)

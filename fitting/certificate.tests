@@ -1,4 +1,4 @@
-import ../helpers { integers, number, observed, plane_of }
+import ../test/helpers { integers, number, observed, plane_of }
 
 // At the median, a row may pull by up to 1 in either direction.
 fn certifies_median(level: Int, pulls: [Int]) -> Bool {

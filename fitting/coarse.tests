@@ -1,4 +1,4 @@
-import ../helpers { integers, numbers }
+import ../test/helpers { integers, numbers }
 
 fn converted(text: Str, bits: Size) -> List<Integer> {
   given = numbers(text)

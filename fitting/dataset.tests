@@ -1,4 +1,4 @@
-import ../helpers { integers, number, observation_of, observed }
+import ../test/helpers { integers, number, observation_of, observed }
 
 type Cell { numerator: i16, denominator: u8 } where denominator > 0
 

@@ -1,6 +1,6 @@
 import random
-import ../helpers { number, observations_of }
-import ../model
+import ../test/helpers { number, observations_of }
+import ../test/model
 
 // A small spread makes ties, and 100 rows take more than one batch of strays.
 test "sampling ends at the basis that plain pivoting does" (seed: u64, has_intercept: Bool) {

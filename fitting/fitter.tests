@@ -1,6 +1,6 @@
 import random
-import ../helpers { number, observation_of }
-import ../model
+import ../test/helpers { number, observation_of }
+import ../test/model
 
 test "only percentiles in the tails are sampled" {
   methods = ["0.049", "0.05", "0.95", "0.951"].map(text => method_for(number(text)))

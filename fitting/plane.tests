@@ -1,4 +1,4 @@
-import ../helpers { integers, number, observed, plane_of }
+import ../test/helpers { integers, number, observed, plane_of }
 
 test "a miss above the 90th percentile costs nine times as much as one below" {
   level = plane_of([10])

@@ -1,6 +1,6 @@
 import random
-import ../helpers { number, observation_of, observations_of }
-import ../model
+import ../test/helpers { number, observation_of, observations_of }
+import ../test/model
 import ./certificate
 
 // The rows hold any intercept's terms themselves.

@@ -1,4 +1,4 @@
-import ../helpers { number, observation_of }
+import ../test/helpers { number, observation_of }
 
 // The outcomes' first 40 places are all the same, so a first sketch sees only ties.
 test "a redrawn sketch sees differences that rounding had hidden" {

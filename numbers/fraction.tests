@@ -1,11 +1,7 @@
-import ../helpers { number }
+import ../test/helpers { number, ratio }
 
 type Denominator = Int where 1 <= it <= 1000
 type Usd = Decimal(2)
-
-fn ratio(numerator: Int, denominator: Int) -> Fraction {
-  in_lowest_terms(Integer.from_int(numerator), Integer.from_int(denominator))
-}
 
 test "equal values are equal however they're written" {
   expect number(each("-0.75", "-.750", "-3/4", "-06/8")) == ratio(3, -4)

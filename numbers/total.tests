@@ -1,5 +1,5 @@
 import random
-import ../helpers { number }
+import ../test/helpers { number }
 
 // Small denominators share many factors, and large ones few.
 test "a total is what adding one term at a time gives" (seed: u64) {

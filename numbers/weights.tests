@@ -1,5 +1,5 @@
 import random
-import ../helpers { integers }
+import ../test/helpers { integers }
 
 test "a weight is the least common denominator over a number's own" {
   weights = Weights(integers([4, 6, 1]).map(n => Positive(n)))

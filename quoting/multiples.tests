@@ -1,4 +1,4 @@
-import ../helpers { number }
+import ../test/helpers { number }
 
 type Small = Int where 1 <= it <= 30
 

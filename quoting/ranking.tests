@@ -1,4 +1,4 @@
-import ../helpers { numbers }
+import ../test/helpers { numbers }
 
 test "a repeated percentile is led by the largest figure of all its copies" {
   ranking = Ranking(numbers("0.5 0.9 0.5 0.1"))

@@ -1,6 +1,7 @@
 // Data that's hard to fit quickly, at full size and with known answers.
 import quantile { Fit, Observation }
-import ./timing { Job, number, race, ratio, whole }
+import ./helpers { number, ratio, whole }
+import ./timing { Job, race }
 
 const least_limit = 5s
 

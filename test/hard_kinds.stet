@@ -2,7 +2,8 @@
 // about as long as its plainer twin.
 import quantile { Fraction, Observation }
 import random
-import ./timing { Job, number, race, ratio, whole }
+import ./helpers { number, ratio, whole }
+import ./timing { Job, race }
 
 const least_limit = 1s
 

@@ -4,15 +4,12 @@
 import quantile { Fraction, Observation, Quoter }
 import random
 import tasks
+import ./helpers { ratio }
 
 // `ratios` gives each outcome a long denominator of its own.
 type Shape = noisy | rising | falling | tied | ratios
 
 data TooManyLate { percentile: Fraction, late: Size }
-
-fn ratio(numerator: Int, denominator: Int) -> Fraction {
-  Fraction.from_int(numerator).div(Fraction.from_int(denominator)) else panic("the divisor isn't 0")
-}
 
 fn trips(count: Size, shape: Shape) -> List<Observation> {
   var rng = random.new(u64(count))

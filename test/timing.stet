@@ -2,11 +2,12 @@
 import quantile { Fraction, Observation, Quoter, Report }
 import random
 import tasks
+import ./helpers { number, numbers }
 
 pub data Job { observations: List<Observation>, percentiles: List<Fraction> }
 
 pub fn Job.new(take observations: List<Observation>, percentiles: Str) -> Job {
-  Job { observations, percentiles: percentiles.words().map(number) }
+  Job { observations, percentiles: numbers(percentiles) }
 }
 
 data TooSlow { name: Text, limit: Duration }
@@ -45,7 +46,3 @@ pub fn Job.shuffled(self) -> Job {
   rng.shuffle(edit observations)
   Job { ..self, observations }
 }
-
-pub fn number(text: Str) -> Fraction { Fraction.read(text) else panic("{text} is a number") }
-pub fn whole(n: Int) -> Fraction { Fraction.from_int(n) }
-pub fn ratio(top: Int, bottom: Int) -> Fraction { number("{top}/{bottom}") }

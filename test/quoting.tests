@@ -1,7 +1,7 @@
 // A quoter as its user sees it, on examples that were worked by hand.
 import big { Integer }
 import quantile { Fraction, Margin, Observation, Quote, Quoter, Score, StepProblem, TripProblem }
-import ../helpers { number, numbers, observed }
+import ./helpers { number, numbers, observed }
 
 const set_a = "1 9, 2 16, 3 14, 4 18, 5 30, 6 25"
 const set_b = "1 10, 1 14, 1 22, 3 20, 3 22, 3 24"

@@ -1,6 +1,6 @@
 // Whole jobs with known answers, as a user sees them.
 import quantile { Crossing, Fit, Margin, Promise, Quote, Quoter, Score }
-import ../helpers { number, numbers, observed }
+import ./helpers { number, numbers, observed }
 
 const set_a = "1 9, 2 16, 3 14, 4 18, 5 30, 6 25"
 

@@ -2,7 +2,7 @@
 import quantile { Fraction, Observation }
 import random
 import tasks
-import ../helpers { number, observation_of }
+import ./helpers { number, observation_of }
 
 fn fits_within(bytes: Int, observations: [Observation], percentile: Fraction) -> Bool {
   tasks.isolated(limits: tasks.Limits { memory: bytes }, () => {

@@ -2,7 +2,7 @@
 // often cross.
 import quantile { Fit, Fraction, Margin, Observation, Promise, Quoter, Score }
 import random
-import ../helpers { number, observation_of }
+import ./helpers { number, observation_of }
 
 data Sample { fitted: List<Observation>, percents: List<Int>, quoter: Quoter }
 

@@ -1,12 +1,12 @@
+// `quantile.fit` as its user sees it.
+import quantile { Crossing, Fit, Fraction, Observation, Problem, Report, fit }
 import random
-import ./helpers { number, numbers, observation_of, observations_of, observed }
+import ./helpers { number, numbers, observation_of, observations_of, observed, ratio }
 import ./model
 
 fn fit_one(observations: [Observation], percent: Int, has_intercept: Bool = true) -> Fit {
   fit(observations, [Fraction.percent(percent)], has_intercept).fits[0]
 }
-
-fn ratio(numerator: Int, denominator: Int) -> Fraction { number("{numerator}/{denominator}") }
 
 test "the median line ignores a wild outcome" {
   line = fit_one(observed("0 1, 1 3, 2 500, 3 6, 4 9"), 50)
