@@ -1,22 +1,21 @@
-// Checks that no kind of input makes the time grow by the square of its size. Each limit is a
-// multiple of a plainer fit's time, so it doesn't depend on the machine.
+// Checks that no kind of input makes a fit's time grow by the square of its size.
 import quantile { Fraction, Observation }
 import random
-import tasks
+import ./helpers { ratio }
+import ./timing { grid, timed }
 
-fn timed(observations: [Observation], percentiles: [Fraction], limit: Duration) -> Duration {
-  start = Clock.monotonic()
-  tasks.isolated(limits: tasks.Limits { cpu: :total(limit), memory: 256 << 20 }, () => {
-    _ = quantile.fit(observations, percentiles)
-  })
-
-  Clock.monotonic() - start
+fn fitting_time(
+  name: Str,
+  observations: [Observation],
+  percentiles: [Fraction],
+  limit: Duration,
+) -> Duration {
+  timed(name, limit, memory: 256 << 20, () => { _ = quantile.fit(observations, percentiles) }).1
 }
 
 fn measured(edit rng: random.Rng, is_ratio: Bool) -> Fraction {
   divisor = if is_ratio { 300_000 + rng.below(3_300_000) } else { 1 }
-  Fraction.from_int(rng.below(1_000_000)).div(Fraction.from_int(divisor))
-    else panic("the divisor isn't 0")
+  ratio(rng.below(1_000_000), divisor)
 }
 
 fn trips(count: Size, has_ratio_predictor: Bool, has_ratio_outcome: Bool) -> List<Observation> {
@@ -29,31 +28,31 @@ fn trips(count: Size, has_ratio_predictor: Bool, has_ratio_outcome: Bool) -> Lis
 
 fn try_denominators() {
   percentiles = [Fraction.percent(50), Fraction.percent(90)]
-  plain = timed(trips(40_000, false, false), percentiles, forever)
-  for (in_predictor, in_outcome) in [(false, true), (true, false)] {
-    took = timed(trips(40_000, in_predictor, in_outcome), percentiles, plain * 40)
-    Console.print("ratios: {took}, against {plain} for whole numbers")
-  }
+  plain = fitting_time("whole numbers", trips(40_000, false, false), percentiles, forever)
+  _ = fitting_time("ratio outcomes", trips(40_000, false, true), percentiles, plain * 40)
+  _ = fitting_time("ratio predictors", trips(40_000, true, false), percentiles, plain * 40)
 }
 
 type Order = rising | falling | shuffled | all_the_same
 
-// The shares 1/steps, 2/steps and so on, up to the last one below 1.
-fn grid(steps: Int, order: Order) -> List<Fraction> {
-  var numerators = List.filled_by(steps - 1, at => if order is :all_the_same { 1 } else { at + 1 })
+fn arranged(take shares: List<Fraction>, order: Order) -> List<Fraction> {
   var rng = random.new(1)
-  if order is :falling { numerators.reverse() }
-  if order is :shuffled { rng.shuffle(edit numerators) }
-  numerators.map(n => Fraction.read("{n}/{steps}") else panic("it's a ratio"))
+  match order {
+    :rising => {}
+    :falling => shares.reverse()
+    :shuffled => rng.shuffle(edit shares)
+    :all_the_same => return List.filled(shares.size, shares[0])
+  }
+
+  shares
 }
 
 // Twenty times the percentiles should take about twenty times as long, in any order.
 fn try_percentiles() {
-  observations = trips(1000, false, false)
+  rows = trips(1000, false, false)
   for order in Order.all {
-    few = timed(observations, grid(50, order), forever)
-    many = timed(observations, grid(1000, order), few * 100)
-    Console.print("999 percentiles, {order}: {many}, against {few} for 49")
+    few = fitting_time("49 percentiles, {order}", rows, arranged(grid(50), order), forever)
+    _ = fitting_time("999 percentiles, {order}", rows, arranged(grid(1000), order), few * 100)
   }
 }
 

@@ -1,8 +1,34 @@
-// What the scripts on hard data share. Each times a job against a quick one that's nearly the same.
+// What the scripts that limit time share. Each limit is a multiple of a plainer job's time, so it
+// doesn't depend on the machine.
 import quantile { Fraction, Observation, Quoter, Report }
 import random
 import tasks
-import ./helpers { number, numbers }
+import ./helpers { number, numbers, ratio }
+
+data OverLimit { name: Text, limit: Duration, report: tasks.StopReport }
+
+// Returns the work's result and how long it took. It's stopped at the limit, or at `memory` bytes.
+pub fn timed<R: Copy + Owned, E: Copy>(
+  name: Str,
+  limit: Duration,
+  memory: Int = Size.max_items(),
+  work: concurrent fn() -> R fails E,
+) -> (R, Duration) {
+  start = Clock.monotonic()
+  outcome = tasks.isolated(
+    limits: tasks.Limits { cpu: :total(limit), memory },
+    () => work(),
+  ) catch tasks.StopReport(report) {
+    fail OverLimit { name, limit, report }
+  }
+
+  took = Clock.monotonic() - start
+  Console.print("{name}: {took}")
+  (outcome, took)
+}
+
+// The shares 1/parts, 2/parts and so on, up to the last one below 1.
+pub fn grid(parts: Int) -> List<Fraction> { List.filled_by(parts - 1, at => ratio(at + 1, parts)) }
 
 pub data Job { observations: List<Observation>, percentiles: List<Fraction> }
 
@@ -10,23 +36,11 @@ pub fn Job.new(take observations: List<Observation>, percentiles: Str) -> Job {
   Job { observations, percentiles: numbers(percentiles) }
 }
 
-data TooSlow { name: Text, limit: Duration }
-
 // Makes a quoter for each job, which includes fitting it, and returns both reports. The hard job
 // may take five times as long as the quick one, or `least_limit` if that's more.
 pub fn race(name: Str, hard: Job, quick: Job, least_limit: Duration) -> (Report, Report) {
-  start = Clock.monotonic()
-  quick_report = quick.run()
-  middle = Clock.monotonic()
-  limit = max((middle - start) * 5, least_limit)
-  hard_report = tasks.isolated(
-    limits: tasks.Limits { cpu: :total(limit) },
-    () => hard.run(),
-  ) catch tasks.StopReport(_) {
-    fail TooSlow { name, limit }
-  }
-
-  Console.print("{name}: {Clock.monotonic() - middle}, against {middle - start}")
+  (quick_report, quick_time) = timed("the twin of {name}", forever, () => quick.run())
+  (hard_report, _) = timed(name, max(quick_time * 5, least_limit), () => hard.run())
   (hard_report, quick_report)
 }
 
