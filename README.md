@@ -1,8 +1,52 @@
 # quantile
 
-A Stet package that fits linear models to chosen percentiles of an outcome, such as the slow end of trip times. Its arithmetic is exact. It returns each fit's coefficients, the observations that pin it, and the rows where two fits cross. A quoter turns those fits into promises for new trips.
+This Stet package works out what you can promise, such as a delivery time, from a record of what has happened before.
 
-Add it to a program with `stet add DIR stats/quantile`, where DIR is this folder.
+A line through the average trip makes a poor promise, since about half of all trips take longer than it says. Adding a few minutes to every promise doesn't mend that, because long trips usually vary more than short ones. This package fits a line to the slow end itself. Ask for the 90th percentile, and you get a line that at most one in ten of your past trips was above. The method is called quantile regression.
+
+You describe each trip by its *predictors*, such as its distance, and its *outcome*, such as the minutes that it took. With several predictors, the line is a plane. All of the arithmetic is exact, and each fit names the trips that pin it.
+
+## Making promises
+Add the package to your program with `stet add DIR stats/quantile`, where DIR is this folder. The main job is to fit past trips, set margins by recent ones, quote new ones and score the promises. This program does all four, and `stet run` runs it as it stands.
+
+```stet
+import stats/quantile { Fraction, Observation, Quoter }
+
+fn trip(kilometers: Int, minutes: Int) -> Observation {
+  Observation { predictors: [Fraction.from_int(kilometers)], outcome: Fraction.from_int(minutes) }
+}
+
+fn main() {
+  // Fit a line for the typical trip, and one for the slow end.
+  past = [trip(1, 9), trip(2, 16), trip(3, 14), trip(4, 18), trip(5, 30), trip(6, 25)]
+  fitted = Quoter(past, [Fraction.percent(50), Fraction.percent(90)])
+
+  // Set margins, which move each line so that enough recent trips would have been on time.
+  recent = [
+    trip(1, 10), trip(2, 13), trip(3, 20), trip(4, 19), trip(5, 24),
+    trip(6, 25), trip(2, 18), trip(4, 27), trip(1, 11),
+  ]
+  adjusted = fitted.with_margins(recent)
+  Console.print("add {adjusted.margins[1].amount} minutes")  // add 2 minutes
+
+  // If you like, set steps. Here the 50th is in whole minutes, and the 90th in five-minute slots.
+  quoter = adjusted.with_steps([Fraction.from_int(1), Fraction.from_int(5)])
+
+  // Quote a trip of 7 km. That's longer than any past trip, so predictor 0 is out of range.
+  quote = quoter.quote([Fraction.from_int(7)])
+  Console.print("promise {quote.promises[1].time} minutes")  // promise 45 minutes
+  Console.print("out of range: {quote.out_of_range}")  // out of range: [0]
+
+  // Score the promises on later trips.
+  slow = quoter.score([trip(2, 15), trip(3, 26), trip(5, 35)])[1]
+  Console.print("{slow.on_time} on time, late: {slow.late}")  // 2 on time, late: [1]
+}
+```
+
+**The recent trips should be ones that weren't fitted.** A fit lies closer to its own observations than to new trips, so margins that are set by those come out too hopeful.
+
+## Fitting lines alone
+If you only want the lines, call `fit`. They describe old trips, so on a new one they can be out of order, and they're too hopeful if trips have grown slower. A quoter corrects both.
 
 ```stet
 import stats/quantile { Fraction, Observation }
@@ -21,19 +65,34 @@ fn main() {
   Console.print("{report.crossings.size} crossings")  // 0 crossings
 
   minutes = slow.predict([Fraction.from_int(7)])
-  Console.print("promise {minutes.to_fixed(0, :ceiling)} minutes")  // promise 40 minutes
+  Console.print("allow {minutes.to_fixed(0, :ceiling)} minutes")  // allow 40 minutes
 }
 ```
 
 demo/main.stet is a longer program, which `stet run demo/main.stet` builds and runs.
 
+## What you can rely on
+- **Each fit is the best one.** No other plane has a smaller *lopsided error*, which counts distances above the plane by the percentile, and distances below it by the rest. A fit passes exactly through the observations that it names.
+- **Each side of a fit keeps to its share.** With an intercept, at most a tenth of your observations are strictly above the 90th, and at most nine tenths strictly below. The same goes for any percentile.
+- **Few of the trips that set the margins are late.** For the 90th it's at most a tenth, whether steps are set before the margins or after. Nothing is proved of later trips, so score those.
+- **Promises are in order, for any trip.** A higher percentile's promise is never below a lower one's, and equal percentiles get equal promises.
+- **Steps only round up.** A promise is a whole multiple of any step that it has, and is never shorter than it is without steps.
+
+The last two are proved. The first three are checked on every call: `fit` and `with_margins` check their own answers and panic if one is wrong, and it's proved that an answer that passes keeps these rules. That a call doesn't panic, and how long it takes, are only tested. [Proofs and tests](#proofs-and-tests) has the details.
+
 ## Calls
-`fit(observations, percentiles, has_intercept = true)` returns a `Report`. A percentile is a share strictly between 0 and 1, so the 90th is `Fraction.percent(90)`. Positions count from 0.
+Positions count from 0. A percentile is a share strictly between 0 and 1, so the 90th is `Fraction.percent(90)`, and 0, 1 and 90 are all refused.
+
+### Fractions
+A `Fraction` is an exact number of any size. Make one with `from_int`, `from_integer`, `from_decimal`, `from_ratio`, `percent` or `read`, which takes text such as `12`, `-0.75` or `2/3`. It has `add`, `sub`, `mul`, `div`, `compare` and `==`, and prints as a ratio. Only `to_fixed` and `to_float` round.
+
+### Fits
+`fit(observations, percentiles, has_intercept = true)` returns a `Report`.
 
 | Name | What it is |
 |-|-|
 | `report.fits` | A `Fit` for each percentile, in the order that you gave them |
-| `report.crossings` | A `Crossing { row, lower, higher }` wherever, at the observation `row`, `fits[lower]` has a lower percentile than `fits[higher]` and predicts strictly more |
+| `report.crossings` | A `Crossing { row, lower, higher }` wherever, at the observation `row`, `fits[lower]` has a lower percentile than `fits[higher]` and predicts strictly more. They come in order of `row`, `lower` and `higher` |
 | `fit.percentile`, `fit.intercept`, `fit.slopes` | The percentile and its coefficients, with a slope for each predictor |
 | `fit.support` | The positions of the observations that pin the plane, one for each coefficient |
 | `fit.loss` | The lopsided error that's minimized: distances above the plane times the percentile, plus distances below it times the rest |
@@ -41,45 +100,11 @@ demo/main.stet is a longer program, which `stet run demo/main.stet` builds and r
 
 If several planes are equally good, you get the one with the lowest intercept, then the lowest first slope, and so on. So the coefficients don't depend on the order of the rows, or on the other percentiles.
 
-`fit` fails with a `Problem` if a percentile is out of range, the rows differ in length, there are no observations or fewer than coefficients, or a predictor is a linear combination of earlier ones and the intercept.
+Crossings are only looked for at the observed rows, so two fits can cross elsewhere with none reported.
 
-A `Fraction` is an exact number of any size. Make one with `from_int`, `from_integer`, `from_decimal`, `from_ratio`, `percent` or `read`, which takes text such as `12`, `-0.75` or `2/3`. It has `add`, `sub`, `mul`, `div`, `compare` and `==`, and prints as a ratio. Only `to_fixed` and `to_float` round.
+`fit` fails with a `Problem` if a percentile is out of range, the rows differ in length, or there are no observations or fewer than coefficients. It also fails if a predictor is a linear combination of earlier ones and the intercept, as when it repeats one. It names the first such predictor, and never drops one.
 
-## Promises for new trips
-A fit describes old trips. On a new one, two fits can be out of order, and all of them are too hopeful if trips have grown slower. A `Quoter` corrects both. Here is the whole job, with `trip` as above:
-
-```stet
-import stats/quantile { Fraction, Observation, Quoter }
-
-fn main() {
-  // Fit.
-  past = [trip(1, 9), trip(2, 16), trip(3, 14), trip(4, 18), trip(5, 30), trip(6, 25)]
-  fitted = Quoter(past, [Fraction.percent(50), Fraction.percent(90)])
-
-  // Set margins, by recent trips that weren't fitted.
-  recent = [
-    trip(1, 10), trip(2, 13), trip(3, 20), trip(4, 19), trip(5, 24),
-    trip(6, 25), trip(2, 18), trip(4, 27), trip(1, 11),
-  ]
-  adjusted = fitted.with_margins(recent)
-  Console.print("add {adjusted.margins[1].amount} minutes")  // add 2 minutes
-
-  // Promise the 50th in whole minutes, and the 90th in five-minute slots.
-  quoter = adjusted.with_steps([Fraction.from_int(1), Fraction.from_int(5)])
-
-  // Quote.
-  quote = quoter.quote([Fraction.from_int(7)])
-  Console.print("promise {quote.promises[1].time} minutes")  // promise 45 minutes
-  Console.print("out of range: {quote.out_of_range}")  // out of range: [0]
-
-  // Score.
-  slow = quoter.score([trip(2, 15), trip(3, 26), trip(5, 35)])[1]
-  Console.print("{slow.on_time} on time, late: {slow.late}")  // 2 on time, late: [1]
-}
-```
-
-**The recent trips should be ones that weren't fitted.** A fit lies closer to its own observations than to new trips, so margins that are set by those come out too hopeful.
-
+### Quoters
 `Quoter(observations, percentiles, has_intercept = true)` takes what `fit` takes, and fails with the same `Problem`. Margins, steps, promises and scores come one for each percentile, in the order that you gave them.
 
 | Name | What it is |
@@ -94,7 +119,7 @@ fn main() {
 | `quote.out_of_range` | The positions, in rising order, of the predictors that are strictly below the least or above the greatest in the fitted observations. Such a trip is still quoted |
 | `quoter.score(trips)` | Each `Score { on_time, late, loss }` of the promises that `quote` gives, steps included: how many trips were on time, the positions of the late ones in rising order, and the lopsided error. A trip that exactly meets its promise is on time |
 
-**Promises stay in order, whatever the steps.** Where rounding alone would put a higher percentile below a lower one, the higher goes up to its next multiple that isn't below, and counts as raised. So 61/5 and 16, in steps of 10 and 3, become 20 and 21. With no step, it goes up to the lower one's promise. Copies of a percentile get one promise, which is a multiple of each of their steps, so give them the same step: in steps of 1 and 1.01, 16 becomes 101.
+**Promises stay in order, whatever the steps.** Where rounding alone would put a higher percentile below a lower one, the higher goes up to its next multiple that isn't below, and counts as raised. So 61/5 and 16, in steps of 10 and 3, become 20 and 21. With no step, it goes up to the lower one's promise. The promises are always the shortest that are in order, are multiples of their steps and are no shorter than without steps. Copies of a percentile get one promise, which is a multiple of each of their steps, so give them the same step: in steps of 1 and 1.01, 16 becomes 101.
 
 `with_steps` fails with a `StepProblem`:
 - `:wrong_step_count(needed)`, unless there's one entry for each percentile.
@@ -128,51 +153,29 @@ A quote's time doesn't grow with the number of trips. Setting margins and scorin
 
 With one predictor, whole steps add about a quarter to a quote's time, and almost nothing to a score's. A trip whose roundings are out of order takes up to twice as long to quote.
 
-## What's proved, checked and tested
-The proofs take the claims of `big` and the standard library as given. They say what a call returns or refuses. That a call doesn't panic, and how long it takes, are only tested.
+## Proofs and tests
+### What's proved
+These proofs are about calls that return or refuse. They add to [What you can rely on](#what-you-can-rely-on).
 
-**Checked on every call.** `fit` and `with_margins` check their own answers, and panic if one is wrong. It's proved that an answer that passes keeps these rules:
-- No other plane has a smaller lopsided error than a fit.
-- With an intercept, the share of observations strictly below a fit is at most its percentile, and the share strictly above is at most the rest.
-- A fit has a different supporting observation for each coefficient, and their residuals are exactly zero.
-- Each margin is the k-th smallest of outcome minus prediction, and names the earliest trip with that difference.
-- Of the trips that set the margins, the share that's late for a promise is at most the rest: a tenth, for the 90th. That holds whether steps are set before the margins or after. Nothing is proved of later trips, so score those.
+**Fits.** There's a fit for each percentile, in your order. Its support has a different observation for each coefficient, which is checked on every call, and no other plane passes through them all. `loss` and `predict` are exact. Every crossing at your observations is reported once and in order, and nothing else is. Two fits are `==` just when their percentiles, coefficients, supports and losses are.
 
-`fit` also checks that each run of pivots never comes back to the same supporting observations, and panics if it does. The number of runs is limited. So it's proved that every call of `fit` ends, however many ties the data has, but not that it ends soon.
+**Ties.** Every call of `fit` ends, though it isn't proved to end soon. That's because it makes a limited number of runs of pivots, and panics if a run comes back to the same supporting observations.
 
-**Proved of fits.**
-- There's a fit for each percentile, in the order that you gave them.
-- Input is refused just when something is wrong with it. The `Problem` names something that really is wrong, and a dependent predictor is the first one.
-- The support pins the plane: no other plane passes through all of its observations.
-- `loss` is exactly the fit's lopsided error on your observations.
-- Every crossing at your observations is reported once, in order of `row`, `lower` and `higher`, and nothing else is.
-- Two fits are `==` just when their percentiles, coefficients, supports and losses are.
-- `predict` is exactly the intercept plus each predictor times its slope.
+**Quoters.** A new quoter has the report that `fit` gives, margins of 0 and no steps, and setting its margins or its steps changes nothing else. Each promise, whether it's raised, the predictors out of range and each score are exactly as [Quoters](#quoters) describes them, with steps or without. So is each margin and the trip that it names, which are checked on every call.
 
-**Proved of quoters.**
-- A new quoter has the report that `fit` gives, margins of 0 and no steps. Setting margins changes only the margins, and setting steps only the steps.
-- Without steps, a promise is exactly the largest prediction plus margin among the percentiles no higher than it. It's raised just when that's above its own prediction plus margin.
-- With steps, each promise is the one without steps, rounded up to any step that it has. The exception is a trip whose promises would then be out of order. It gets the shortest promises that keep the next two rules.
-- A promise is a whole multiple of any step that it has, and is never shorter than without steps.
-- A higher percentile's promise is never below a lower one's, and equal percentiles get equal promises.
-- Rounding up isn't raising. Steps make a promise count as raised only where it has to go past its own rounding to stay in order. One that was raised without steps is still raised.
-- A quote lists just the predictors that are below the least or above the greatest in the fitted observations, in rising order.
-- A score's count, late positions and loss are exactly those of the quoted promises.
-- Steps are refused just when the list has the wrong length or a step isn't above 0. The `StepProblem` gives the number needed, or else the first such position.
-- Trips are refused just when one has the wrong number of predictors, or too few are given for margins. The `TripProblem` gives the first such trip and the number needed, or else the highest percentile and the fewest trips that would do. That last number is proved exact only where it fits in an `Int`.
+**Refusals.** `fit`, `quote`, `with_margins`, `with_steps` and `score` refuse input just when something is wrong with it. A `Problem` names something that really is wrong, and a dependent predictor is the first one. A `TripProblem` or a `StepProblem` is the one that [Quoters](#quoters) describes, though the fewest trips that would do is proved exact only where it fits in an `Int`.
 
-**Proved of fractions.**
-- `add`, `sub`, `mul`, `div` and `compare` are exact, and so are `from_int`, `from_integer`, `from_ratio` and `percent`. `div` and `from_ratio` return none just for a divisor of 0.
-- Every `Fraction` is in lowest terms, so `==` is true just for equal values.
+**Fractions.** `add`, `sub`, `mul`, `div`, `compare`, `from_int`, `from_integer`, `from_ratio` and `percent` are exact, and `div` and `from_ratio` return none just for a divisor of 0. Every `Fraction` is in lowest terms, so `==` is true just for equal values.
 
-Two of these proofs suppose that `big` finds greatest common divisors correctly, which is only tested: that fractions are in lowest terms, and that promises in steps are the shortest possible.
+### What the proofs suppose
+They take the claims of `big` and the standard library as given. Two of them also suppose that `big` finds greatest common divisors correctly, which is only tested. Those are the proofs that fractions are in lowest terms, and that promises in steps are the shortest possible.
 
-**Only tested.**
-- That valid input gets a fit, and not a panic. Fits are compared with a model that tries every plane.
-- In particular, that tied data never brings back the same supporting observations. Each pivot on ties is compared with the one on the same data with its ties really broken, and has to make progress there. test/large.stet fits up to 50,000 tied rows.
-- Which of several equally good planes you get, and that the choice doesn't depend on the order of the rows or on the other percentiles.
-- That the rounded copy, and the samples that an extreme percentile is fitted to, lead to the same plane and support as plain pivoting. The checks and proofs above don't rely on either.
-- That a quoter refuses what `fit` refuses, and that its calls end and don't panic, whatever the trips and steps. Margins, quotes and scores are compared with a plain model.
-- Time and memory. A row's memory doesn't grow with the number of rows, wherever the denominators are, and test/growth.stet limits the time for 40,000 ratios and for 999 percentiles. test/quoting_growth.stet limits a quoter's time for 100,000 trips, for 999 percentiles and with steps. test/hard_cases.stet and test/hard_kinds.stet limit the time for mixed decimal places, ratio predictors, extreme percentiles and a long number, to five times a plainer job's or a few seconds.
-- The wording of each `Problem`, `TripProblem` and `StepProblem`, and which `Problem` you get when several things are wrong.
-- A `Fraction`'s reading, printing and rounding, and `from_decimal`.
+### What's only tested
+- **Valid input gets an answer, and not a panic.** Fits are compared with a model that tries every plane, and margins, quotes and scores with a plain model of their own. Each pivot on tied data has to make progress, and to match the one on the same data with its ties really broken. Scripts fit up to 50,000 tied rows.
+- **You get the right one of several equally good planes,** whatever the order of the rows or the other percentiles. The rounded copy, and the samples that an extreme percentile is fitted to, have to lead to the same plane and support as plain pivoting. No check or proof above relies on either.
+- **A quoter refuses what `fit` refuses, and its calls end,** whatever the trips and steps.
+- **Time and memory stay in bounds.** A row's memory mustn't grow with the number of rows, wherever the denominators are. Scripts limit the time for 40,000 ratios, for 999 percentiles, and for scoring 100,000 trips or scoring with steps. They hold mixed decimal places, ratio predictors, extreme percentiles and a long number to five times a plainer job's time, or a few seconds.
+- **Text and rounding are right.** That covers the wording of each refusal, which `Problem` you get when several things are wrong, a `Fraction`'s reading, printing and rounding, and `from_decimal`.
+
+## Working on the package
+Start reading at quantile.stet, whose first lines lead to the rest. AGENTS.md says where the tests are and how to run them, and NOTES.md has the rules that any change has to keep.
