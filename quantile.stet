@@ -115,11 +115,7 @@ pub fn fit(
   }
 
   var found = List<Fit>()
-  for done, percentile in percentiles {
-    invariant found.size == done
-
-    found.push(fitter.fit(percentile))
-  }
+  for percentile in percentiles { found.push(fitter.fit(percentile)) }
 
   Report { crossings: crossings.find(found, observations), fits: found }
 }

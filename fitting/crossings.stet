@@ -81,7 +81,6 @@ fn reversed_pairs(
     invariant are_distinct(pairs)
 
     var at = by_height.size
-    spec before = pairs
     while at > 0 and heights[by_height[at - 1]].compare(heights[higher]) > 0 {
       invariant every pair in pairs {
         is_reversed(pair.0, pair.1, percentiles, heights)
@@ -89,14 +88,11 @@ fn reversed_pairs(
             or (pair.1 == higher and any i in at..by_height.size { by_height[i] == pair.0 }))
       }
 
-      invariant every pair in before { pairs.has(pair) }
       invariant every i in at..by_height.size {
         if is_reversed(by_height[i], higher, percentiles, heights) {
           pairs.has((by_height[i], higher))
         }
       }
-
-      invariant are_distinct(pairs)
 
       at -= 1
       lower = by_height[at]

@@ -98,9 +98,7 @@ pub fn Fit.predict(self, predictors: [Fraction]) -> Fraction {
     )
   }
 
-  prediction = total.reduced()
-  proof ratio.sameness_carries(prediction.value(), total.value(), @height(predictors))
-  prediction
+  total.reduced()
 }
 
 // The intercept, plus each predictor times its slope.

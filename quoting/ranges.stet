@@ -20,6 +20,8 @@ internal fn Range.new(observations: [Observation], at: Size) -> Range {
         and if is_less(value, each.predictors[at]) { not is_less(greatest, value) }
     } by {
       fraction.order_is_linear(each.predictors[at], least, value)
+
+      // The same argument holds at the other end.
       fraction.order_is_linear(value, greatest, each.predictors[at])
     }
 

@@ -19,9 +19,6 @@ internal fn Ranking.new(percentiles: [Fraction]) -> Ranking {
   order = sorting.rising_order(percentiles)
   var reaches = List<Size>()
   for next, own in percentiles {
-    invariant reaches.size == next
-    invariant every at, reach in reaches { is_reach(reach, percentiles[at], order, percentiles) }
-
     reach = order.partition_point(each => percentiles[each].compare(own) <= 0)
     proof sorting.insertion_keeps_rising(order, reach, next, percentiles)
     reaches.push(reach)

@@ -104,7 +104,6 @@ proof fn error_is_scaled(
   rate = if miss.top >= 0 { share } else { share.minus(Ratio.of(1)) }
   prove scaled_error(fit, plane, dataset, at).top
     == dataset.weights.exact(at) * (scaled.top * rate.top)
-  prove scaled.times(rate).same_as(scaled_error(fit, plane, dataset, at))
   ratio.sameness_carries(
     miss.times(rate),
     scaled.times(rate),

@@ -55,12 +55,6 @@ internal proof fn multiples_ignore_spelling(number: Fraction, other: Fraction, s
   claim if number.value().same_as(other.value()) and is_multiple(number, step) {
     is_multiple(other, step)
   }
-
-  if step is some(size) and number.value().same_as(other.value()) {
-    prove every count: Count {
-      if is_times(number, count.value, size) { is_times(other, count.value, size) }
-    }
-  }
 }
 
 proof fn counts_multiply(

@@ -170,7 +170,6 @@ proof fn lifting_is_least(
     fraction.order_is_linear(other, others[ranking.order[place - 1]], so_far[place - 1])
   }
 
-  prove not is_less(other, floor)
   allowed_times_fit(place, others, times, steps, common, ranking)
   multiples.rounding_is_least(floor, common[place], so_far[place], other)
 }

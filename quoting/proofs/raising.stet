@@ -23,8 +23,6 @@ proof fn search_finds_largest(quoter: Quoter, count: Int, at: Int, predictors: [
       if now.is_below(quoter.own_figure(other, predictors)) {
         before.is_below(quoter.own_figure(other, predictors))
       }
-    } by {
-      ratio.order_is_linear(now, before, quoter.own_figure(other, predictors))
     }
   }
 }

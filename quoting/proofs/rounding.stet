@@ -59,10 +59,10 @@ proof fn shortest_times_are_rounded(
     are_allowed(others, rounded, steps, ranking)
       == are_allowed(others, times_of(unrounded), steps, ranking)
   } by {
+    // A multiple is at or above a number just when it's at or above that number's rounding.
     floors_agree(others, unrounded, rounded, steps, ranking)
   }
 
-  prove are_shortest(times_of(promises), times_of(unrounded), steps, ranking)
   prove every at, time in times {
     is_less(rounded[at], time) == own_rounding(at, unrounded, steps).is_below(time.value())
   } by {

@@ -27,7 +27,6 @@ proof fn tally_advances(
   (earlier, trip) = (trips[..trips.size - 1], trips[trips.size - 1])
   (outcome, promised) = (trip.outcome.value(), quoter.quoted_time(at, trip.predictors))
   ratio.order_ignores_spelling(time.value(), promised, outcome, outcome)
-  prove is_less(time, trip.outcome) == quoter.is_late(at, trip)
   prove quoter.count_late(at, trips)
     == quoter.count_late(at, earlier) + Int(quoter.is_late(at, trip))
   prove quoter.are_late(after.late, at, trips)
