@@ -2,7 +2,7 @@
 
 This Stet package works out what you can promise, such as a delivery time, from a record of what has happened before.
 
-A line through the average trip makes a poor promise, since about half of all trips take longer than it says. Adding a few minutes to every promise doesn't mend that, because long trips usually vary more than short ones. This package fits a line to the slow end itself. Ask for the 90th percentile, and you get a line that at most one in ten of your past trips was above. The method is called quantile regression.
+A line through the average trip makes a poor promise, since often nearly half of the trips take longer than it says. Adding a few minutes to every promise doesn't mend that, because long trips usually vary more than short ones. This package fits a line to the slow end itself. Ask for the 90th percentile, and you get a line that at most one in ten of your past trips was above. The method is called quantile regression.
 
 You describe each trip by its *predictors*, such as its distance, and its *outcome*, such as the minutes that it took. With several predictors, the line is a plane. All of the arithmetic is exact, and each fit names the trips that pin it.
 

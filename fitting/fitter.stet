@@ -35,15 +35,15 @@ pub type Fitter { observations: [Observation], pub readonly exact: Simplex, sket
 // only affects the time.
 pub fn Fitter.new(observations: [Observation], has_intercept: Bool, first: Fraction?) -> Fitter
     fails DependentColumn {
-  spec dataset_of_them = Dataset(observations, has_intercept)
+  spec exact_data = Dataset(observations, has_intercept)
 
   claim if succeeds {
     result.observations == observations
-      and identical(result.exact.dataset, dataset_of_them)
-      and shift.are_independent(dataset_of_them.width, dataset_of_them)
+      and identical(result.exact.dataset, exact_data)
+      and shift.are_independent(exact_data.width, exact_data)
   }
 
-  claim if fails DependentColumn { column } { shift.is_first_dependent(column, dataset_of_them) }
+  claim if fails DependentColumn { column } { shift.is_first_dependent(column, exact_data) }
 
   dataset = Dataset(observations, has_intercept)
   var sketch = Sketch(observations, dataset, first_bits)

@@ -1,7 +1,7 @@
 // Turns the fits of old trips into promises for new ones.
 //
-// This file has the public calls, and `Quoter.promises` shows how a quote is made. The spec
-// functions that their claims use are in quoter_rules.stet.
+// This file has the public calls, and `Quoter.promises` shows how a quote is made. The quoter's own
+// spec functions are in quoter_rules.stet.
 import big { Integer }
 import ../fitting/dataset { Observation }
 import ../fitting/guarantees { residual }
