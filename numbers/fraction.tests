@@ -1,4 +1,5 @@
-import ../test/helpers { number, ratio }
+import ../test/fractions { ratio }
+import ../test/helpers { number }
 
 type Denominator = Int where 1 <= it <= 1000
 type Usd = Decimal(2)

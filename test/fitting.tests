@@ -1,7 +1,8 @@
 // `quantile.fit` as its user sees it.
 import quantile { Crossing, Fit, Fraction, Observation, Problem, Report, fit }
 import random
-import ./helpers { number, numbers, observation_of, observations_of, observed, ratio }
+import ./fractions { ratio }
+import ./helpers { number, numbers, observation_of, observations_of, observed }
 import ./model
 
 fn fit_one(observations: [Observation], percent: Int, has_intercept: Bool = true) -> Fit {

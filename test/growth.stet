@@ -1,7 +1,7 @@
 // Checks that no kind of input makes a fit's time grow by the square of its size.
 import quantile { Fraction, Observation }
 import random
-import ./helpers { ratio }
+import ./fractions { ratio }
 import ./timing { grid, timed }
 
 fn fitting_time(

@@ -1,7 +1,7 @@
 // Data that's hard to fit quickly, at full size and with known answers.
 import quantile { Fit, Observation }
-import ./helpers { number, ratio, whole }
-import ./timing { Job, race }
+import ./fractions { ratio, whole }
+import ./timing { Job, number, race }
 
 const least_limit = 5s
 

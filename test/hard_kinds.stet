@@ -2,8 +2,8 @@
 // about as long as its plainer twin.
 import quantile { Fraction, Observation }
 import random
-import ./helpers { number, ratio, whole }
-import ./timing { Job, race }
+import ./fractions { ratio, whole }
+import ./timing { Job, number, race }
 
 const least_limit = 1s
 

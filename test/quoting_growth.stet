@@ -2,7 +2,7 @@
 // in proportion to trips times percentiles, with steps or without.
 import quantile { Fraction, Observation, Quoter }
 import random
-import ./helpers { ratio }
+import ./fractions { ratio }
 import ./timing { grid, timed }
 
 // `ratios` gives each outcome a long denominator of its own.

@@ -3,7 +3,7 @@
 import quantile { Fraction, Observation, Quoter, Report }
 import random
 import tasks
-import ./helpers { number, numbers, ratio }
+import ./fractions { ratio }
 
 data OverLimit { name: Text, limit: Duration, report: tasks.StopReport }
 
@@ -33,7 +33,7 @@ pub fn grid(parts: Int) -> List<Fraction> { List.filled_by(parts - 1, at => rati
 pub data Job { observations: List<Observation>, percentiles: List<Fraction> }
 
 pub fn Job.new(take observations: List<Observation>, percentiles: Str) -> Job {
-  Job { observations, percentiles: numbers(percentiles) }
+  Job { observations, percentiles: percentiles.words().map(number) }
 }
 
 // Makes a quoter for each job, which includes fitting it, and returns both reports. The hard job
@@ -60,3 +60,7 @@ pub fn Job.shuffled(self) -> Job {
   rng.shuffle(edit observations)
   Job { ..self, observations }
 }
+
+// Tests use the one in helpers.tests. If they called this, `--thorough` would take it for the
+// package's code, and report that other text makes it panic.
+pub fn number(text: Str) -> Fraction { Fraction.read(text) else panic("{text} is a number") }

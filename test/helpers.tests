@@ -1,19 +1,12 @@
-// Short ways to write numbers and observations, for all of the tests and scripts.
+// Short ways to write numbers and observations in tests.
 import big { Integer }
 import ../fitting/dataset { Observation }
 import ../fitting/plane { Plane }
 import ../numbers/fraction { Fraction }
+import ./fractions { whole }
 
 pub fn number(text: Str) -> Fraction { Fraction.read(text) else panic("{text} is a number") }
 pub fn numbers(text: Str) -> List<Fraction> { text.words().map(number) }
-pub fn whole(n: Int) -> Fraction { Fraction.from_int(n) }
-
-// This doesn't go through text, so that it can check reading and printing.
-pub fn ratio(top: Int, bottom: Int) -> Fraction {
-  Fraction.from_ratio(Integer.from_int(top), Integer.from_int(bottom))
-    else panic("{bottom} isn't 0")
-}
-
 pub fn integers(values: [Int]) -> List<Integer> { values.map(n => Integer.from_int(n)) }
 
 // Reads rows such as "1 2 10, 3 4 20". The last number in each is its outcome.
